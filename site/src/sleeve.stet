@@ -1,0 +1,71 @@
+// The shape of the film that joins the hoops, with its ends open or with air trapped inside.
+import ./hoops { Hoops }
+import ./profile { Profile, rim, segments, share_at }
+import ./tension
+
+// A waist of this radius or less has closed.
+pub const closed_radius = 1.0
+
+// Trapped air bursts a sleeve that swells past this radius, or this far past a hoop's face.
+const bursting_radius = 84.0
+const bursting_overhang = 9.0
+
+const drag = 2.6
+
+// The draft that a sleeve would feel with its waist closed. A wider one feels much less.
+const draft = 420.0
+
+// The share of the air still to be pumped that moves in a second.
+const pump_rate = 7.0
+
+// `trapped` is the volume that lids on the hoops hold in, or none if the ends are open.
+pub data Sleeve { shape: Profile, trapped: F64? = none, age: F64 = 0.0 }
+
+pub fn Sleeve.new(hoops: Hoops) -> Sleeve {
+  Sleeve { shape: Profile.along([rim(hoops, :left), rim(hoops, :right)]) }
+}
+
+pub fn Sleeve.has_closed(self) -> Bool { @shape.waist().radius <= closed_radius }
+
+pub fn Sleeve.is_overblown(self) -> Bool {
+  reach = @shape.last().x + bursting_overhang
+  @trapped is not none
+    and @shape.nodes.any(node => node.radius > bursting_radius or node.x.abs() > reach)
+}
+
+// The sleeve one tick later, by when the hoops have moved to `hoops`.
+pub fn Sleeve.after(self, hoops: Hoops, seconds: F64) -> Sleeve {
+  var shape = carried(@shape, hoops)
+  pinch = max(1.0 - shape.waist().radius / min(hoops.left, hoops.right), 0.12)
+  tension.pull(edit shape, drag, seconds)
+  tension.ruffle(edit shape, draft * pinch * pinch, @age, seconds)
+  tension.coast(edit shape, seconds)
+  if @trapped is some(wanted) {
+    air = @shape.volume()
+    keep_off_lids(edit shape, hoops)
+    tension.hold_volume(
+      edit shape,
+      air + (wanted - air).clamp(-air / 3.0, air / 3.0) * pump_rate * seconds,
+    )
+  }
+
+  shape.nodes[0] = rim(hoops, :left)
+  shape.nodes[segments] = rim(hoops, :right)
+  Sleeve { shape, trapped: @trapped, age: @age + seconds }
+}
+
+// Each node is carried along by the hoops, and most by the nearer one.
+fn carried(shape: Profile, hoops: Hoops) -> Profile {
+  (left, right) = (rim(hoops, :left) - shape.first(), rim(hoops, :right) - shape.last())
+  var moved = shape
+  for i in 0..=segments { moved.nodes[i] += left + (right - left) * share_at(i) }
+  moved
+}
+
+// A sleeve that's sucked in lies against the lids, and can't pass through them.
+fn keep_off_lids(edit shape: Profile, hoops: Hoops) {
+  for edit node in shape.nodes {
+    if node.radius < hoops.left { node.x = max(node.x, hoops.x(:left)) }
+    if node.radius < hoops.right { node.x = min(node.x, hoops.x(:right)) }
+  }
+}
