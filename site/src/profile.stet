@@ -15,6 +15,10 @@ pub fn rim(hoops: Hoops, side: Side) -> Node {
   Node { x: hoops.x(side), radius: hoops.radius(side) }
 }
 
+pub fn Node.is_on(self, hoops: Hoops, side: Side) -> Bool {
+  @x == hoops.x(side) and @radius == hoops.radius(side)
+}
+
 pub fn Node.distance_to(self, other: Node) -> F64 {
   (along, out) = (other.x - @x, other.radius - @radius)
   (along * along + out * out).sqrt()
@@ -100,11 +104,22 @@ pub fn Profile.volume(self) -> F64 {
 // The narrowest node between the two ends.
 pub fn Profile.waist_index(self) -> Int {
   claim 0 < result < segments
-  claim every i in 1..segments { not (@nodes[i].radius < @nodes[result].radius) }
+  claim every i in 1..segments {
+    @nodes[result].radius <= @nodes[i].radius or @nodes[i].radius.is_nan()
+  }
 
-  var narrowest = 1
-  for i in 2..segments {
-    if @nodes[i].radius < @nodes[narrowest].radius { narrowest = i }
+  var narrowest = 1, least = F64.infinity()
+  for i in 1..segments {
+    invariant every k in 1..i {
+      @nodes[k].radius.is_nan() or (@nodes[narrowest].radius == least and least <= @nodes[k].radius)
+    }
+
+    invariant least == F64.infinity() or least == @nodes[narrowest].radius
+
+    if @nodes[i].radius <= least {
+      narrowest = i
+      least = @nodes[i].radius
+    }
   }
 
   narrowest

@@ -22,10 +22,29 @@ const pump_rate = 7.0
 pub data Sleeve { shape: Profile, trapped: F64? = none, age: F64 = 0.0 }
 
 pub fn Sleeve.new(hoops: Hoops) -> Sleeve {
-  Sleeve { shape: Profile.along([rim(hoops, :left), rim(hoops, :right)]) }
+  claim result.shape.first().is_on(hoops, :left) and result.shape.last().is_on(hoops, :right)
+  claim every node in result.shape.nodes { node.radius > closed_radius }
+
+  (left, right) = (rim(hoops, :left), rim(hoops, :right))
+  var nodes = [left; segments + 1]
+  for i in 1..segments {
+    invariant every node in nodes { node.radius > closed_radius }
+
+    nodes[i] = left * (1.0 - share_at(i)) + right * share_at(i)
+  }
+
+  nodes[segments] = right
+  Sleeve { shape: Profile { nodes } }
 }
 
-pub fn Sleeve.has_closed(self) -> Bool { @shape.waist().radius <= closed_radius }
+// The air inside, counting any that's still being pumped in or out.
+pub fn Sleeve.air(self) -> F64 { @trapped else @shape.volume() }
+
+pub fn Sleeve.has_closed(self) -> Bool {
+  claim result == any i in 1..segments { @shape.nodes[i].radius <= closed_radius }
+
+  @shape.waist().radius <= closed_radius
+}
 
 pub fn Sleeve.is_overblown(self) -> Bool {
   reach = @shape.last().x + bursting_overhang
@@ -33,8 +52,15 @@ pub fn Sleeve.is_overblown(self) -> Bool {
     and @shape.nodes.any(node => node.radius > bursting_radius or node.x.abs() > reach)
 }
 
-// The sleeve one tick later, by when the hoops have moved to `hoops`.
-pub fn Sleeve.after(self, hoops: Hoops, seconds: F64) -> Sleeve {
+pub fn Sleeve.move(edit self, hoops: Hoops, seconds: F64) {
+  @shape = @next_shape(hoops, seconds)
+  @age += seconds
+}
+
+// The shape one tick later, by when the hoops have moved to `hoops`.
+pub fn Sleeve.next_shape(self, hoops: Hoops, seconds: F64) -> Profile {
+  claim result.first().is_on(hoops, :left) and result.last().is_on(hoops, :right)
+
   var shape = carried(@shape, hoops)
   pinch = max(1.0 - shape.waist().radius / min(hoops.left, hoops.right), 0.12)
   tension.pull(edit shape, drag, seconds)
@@ -51,7 +77,7 @@ pub fn Sleeve.after(self, hoops: Hoops, seconds: F64) -> Sleeve {
 
   shape.nodes[0] = rim(hoops, :left)
   shape.nodes[segments] = rim(hoops, :right)
-  Sleeve { shape, trapped: @trapped, age: @age + seconds }
+  shape
 }
 
 // Each node is carried along by the hoops, and most by the nearer one.

@@ -7,7 +7,7 @@ fn draw_out(edit sleeve: Sleeve, from: Hoops, to: Hoops, seconds: F64) {
   for tick in 1..=ticks {
     if sleeve.has_closed() or sleeve.is_overblown() { return }
     gap = from.gap + (to.gap - from.gap) * F64(tick) / F64(ticks)
-    sleeve = sleeve.after(to.with_gap(gap), tension.longest_tick)
+    sleeve.move(to.with_gap(gap), tension.longest_tick)
   }
 }
 

@@ -1,0 +1,111 @@
+// The whole experiment, and everything that can happen to it. Other files can only change a Bench
+// through these methods, so its claims hold whatever the page does.
+import ./catenoid
+import ./film { Film, Piece }
+import ./hoops { Hoops, Side, least_gap }
+import ./sleeve { Sleeve, closed_radius }
+import ./tension
+
+// After a dip, the hoops open to this share of the widest gap that they could span.
+const opening = 0.88
+
+// A puff multiplies the trapped air by this, and a sip undoes a puff.
+const puff = 1.2
+
+pub type Event = dipped | rejoined | snapped | burst | popped(Piece)
+pub type Breath = puff | sip
+
+// `hoops` are where the hoops are now, and `wanted` is where they're gliding to.
+pub type Bench {
+  pub readonly hoops: Hoops,
+  pub readonly wanted: Hoops,
+  pub readonly film: Film,
+  pub readonly latest: Event = :dipped,
+}
+  claim @film.hangs_on(@hoops)
+  claim not @film.has_closed_waist()
+
+// Hoops of these sizes, pressed together and fresh from the soap, about to be drawn apart.
+pub fn Bench.dipped(sizes: Hoops) -> Bench {
+  claim result.film.has(:sleeve)
+
+  hoops = Hoops { ..sizes, gap: least_gap }
+  wanted = sizes.with_gap((opening * catenoid.widest_gap(sizes)).round())
+  Bench { hoops, wanted, film: :joined(Sleeve(hoops)) }
+}
+
+pub fn Bench.aim(edit self, wanted: Hoops) { @wanted = wanted }
+
+pub fn Bench.is_sealed(self) -> Bool { @film is :joined(sleeve) and sleeve.trapped is not none }
+
+// Lids trap whatever air the sleeve holds as they close. They come off when the sleeve goes.
+pub fn Bench.set_lids(edit self, are_on: Bool) {
+  if edit @film is :joined(sleeve) {
+    sleeve.trapped = if are_on { sleeve.air() } else { none }
+  }
+}
+
+// Pumping puts the lids on, if they were off.
+pub fn Bench.pump(edit self, breath: Breath) {
+  if edit @film is :joined(sleeve) {
+    sleeve.trapped = match breath {
+      :puff => sleeve.air() * puff
+      :sip => sleeve.air() / puff
+    }
+  }
+}
+
+pub fn Bench.pop(edit self, piece: Piece) {
+  // All of that piece goes, and nothing else does.
+  claim every other: Piece {
+    @film.has(other) == (other != piece and (old @film).has(other))
+  }
+
+  if @film.has(piece) { @lose(piece, :popped(piece)) }
+}
+
+fn Bench.lose(edit self, piece: Piece, cause: Event) {
+  @film.remove(piece)
+  @latest = cause
+}
+
+// Moves the hoops and the film's shape on by `seconds`.
+pub fn Bench.move(edit self, seconds: F64) {
+  ticks = (seconds / tension.longest_tick).ceil().to_int() else panic("the time isn't a number")
+  for _ in 0..ticks { @tick(seconds / F64(ticks)) }
+}
+
+fn Bench.tick(edit self, seconds: F64) {
+  // A sleeve turns into two skins and a bubble exactly when its computed waist closes. If that's
+  // still open, the sleeve stays, unless trapped air has burst it.
+  claim if old @film is :joined(before) {
+    if before.next_shape(@hoops, seconds).waist().radius <= closed_radius {
+      @latest == :snapped and every piece: Piece { @film.has(piece) == (piece != :sleeve) }
+    } else {
+      @film.has(:sleeve)
+        or (before.trapped is not none and every piece: Piece { not @film.has(piece) })
+    }
+  }
+
+  // Film never comes from nowhere, so a sleeve only grows back where two skins touch.
+  claim if @film.has(:sleeve) and not (old @film).has(:sleeve) {
+    @hoops.are_touching() and every side: Side { (old @film).state_of(side) == :capped }
+  }
+
+  were_touching = @hoops.are_touching()
+  @hoops = @hoops.toward(@wanted, seconds)
+  @film.move(@hoops, seconds)
+  have_met = @hoops.are_touching() and not were_touching
+  match @film {
+    :joined(sleeve) if sleeve.has_closed() => {
+      @film = Film.snapped(sleeve, @hoops)
+      @latest = :snapped
+    }
+    :joined(sleeve) if sleeve.is_overblown() => @lose(:sleeve, :burst)
+    :apart(remains) if have_met and remains.left is not none and remains.right is not none => {
+      @film = :joined(Sleeve(@hoops))
+      @latest = :rejoined
+    }
+    else => {}
+  }
+}

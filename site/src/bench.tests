@@ -1,0 +1,130 @@
+import ./film { HoopState }
+import ./hoops { Side }
+import ./profile { Profile }
+
+type WholeRadius = Int where 20 <= it <= 60
+type WholeGap = Int where 8 <= it <= 160
+
+fn opened(sizes: Hoops = Hoops {}) -> Bench {
+  var bench = Bench.dipped(sizes)
+  bench.move(1.5)
+  bench
+}
+
+fn Bench.slide_to(edit self, gap: F64) {
+  @aim(@wanted.with_gap(gap))
+  @move(4.0)
+}
+
+fn Bench.states(self) -> (HoopState, HoopState) { (@film.state_of(:left), @film.state_of(:right)) }
+
+fn Bench.shapes(self) -> List<Profile> {
+  match @film {
+    :joined(sleeve) => [sleeve.shape]
+    :apart(remains) => [remains.left?.shape, remains.right?.shape].filter_map(shape => shape)
+  }
+}
+
+test "any hoops survive their dip, and pull apart into two flat skins and a bubble" (
+  left: WholeRadius,
+  right: WholeRadius,
+) {
+  set_time_limit(120s)
+  var bench = opened(sizes: Hoops { left: F64(left), right: F64(right) })
+  expect bench.states() == (:joined, :joined)
+
+  bench.slide_to(100.0)
+  expect bench.states() == (:capped, :capped) and bench.film.has(:bubble)
+  expect bench.shapes()[0].nodes.all(node => node.x.is_near(-50.0, 0.05))
+  expect bench.shapes()[1].nodes.all(node => node.x.is_near(50.0, 0.05))
+}
+
+test "sipping the air away closes the waist, whatever the hoops" (
+  left: WholeRadius,
+  right: WholeRadius,
+  are_touching: Bool,
+) {
+  set_time_limit(120s)
+  var bench = opened(sizes: Hoops { left: F64(left), right: F64(right) })
+  if are_touching { bench.slide_to(0.0) }
+  for _ in 0..60 { bench.pump(:sip) }
+  bench.move(6.0)
+  expect bench.latest == :snapped and bench.states() == (:capped, :capped)
+}
+
+test "too much air bursts the sleeve, and leaves nothing" (left: WholeRadius, right: WholeRadius) {
+  var bench = opened(sizes: Hoops { left: F64(left), right: F64(right) })
+  for _ in 0..30 { bench.pump(:puff) }
+  bench.move(3.0)
+  expect bench.latest == :burst and bench.states() == (:bare, :bare) and not bench.film.has(:bubble)
+}
+
+test "lids hold a sleeve past its limit, and it snaps when they come off" {
+  var bench = opened()
+  bench.set_lids(true)
+  bench.slide_to(85.0)
+  expect bench.is_sealed()
+  bench.set_lids(false)
+  bench.move(1.0)
+  expect bench.latest == :snapped
+}
+
+test "two skins that touch become a sleeve, but one alone doesn't" {
+  var bench = opened()
+  bench.slide_to(90.0)
+  bench.slide_to(0.0)
+  expect bench.states() == (:joined, :joined) and bench.latest == :rejoined
+
+  bench.slide_to(90.0)
+  bench.pop(:left_skin)
+  bench.slide_to(0.0)
+  expect bench.states() == (:bare, :capped)
+}
+
+test "popping what isn't there changes nothing" {
+  var bench = opened()
+  bench.pop(:bubble)
+  expect bench == opened()
+}
+
+type Step =
+  | slide(WholeGap)
+  | resize(Side, WholeRadius)
+  | lids(Bool)
+  | pump(Breath)
+  | pop(Piece)
+  | dip
+
+type Tenths = Int where 0 <= it <= 6
+type Steps = List<(Step, Tenths)> where it.size <= 14
+
+fn Bench.perform(edit self, step: Step) {
+  match step {
+    :slide(gap) => @aim(@wanted.with_gap(F64(gap)))
+    :resize(side, radius) => @aim(@wanted.with_radius(side, F64(radius)))
+    :lids(are_on) => @set_lids(are_on)
+    :pump(breath) => @pump(breath)
+    :pop(piece) => @pop(piece)
+    :dip => self = Bench.dipped(@wanted)
+  }
+}
+
+test "however it's handled, the film never blows up, and skins end up flat" (steps: Steps) {
+  set_time_limit(120s)
+  var bench = Bench.dipped(Hoops {})
+  for (step, tenths) in steps {
+    bench.perform(step)
+    for _ in 0..tenths * 5 {
+      bench.move(0.02)
+      for shape in bench.shapes() {
+        expect shape.nodes.all(node => node.x.abs() < 160.0 and 0.0 <= node.radius < 90.0)
+      }
+    }
+  }
+
+  if bench.film.has(:sleeve) { bench.set_lids(false) }
+  bench.slide_to(160.0)
+  for shape in bench.shapes() {
+    expect shape.nodes.all(node => node.x.abs().is_near(80.0, 0.05))
+  }
+}

@@ -1,0 +1,30 @@
+// The tiny bubble that a sleeve's neck pinches off as it snaps.
+import ./hoops { Hoops }
+import ./profile { Profile }
+import ./sleeve { Sleeve }
+import ./space { Vector }
+
+pub data Bubble { center: Vector, radius: F64, age: F64 = 0.0 }
+
+pub fn Bubble.pinched_from(parent: Sleeve, hoops: Hoops) -> Bubble {
+  radius = 2.5 + 0.07 * min(hoops.left, hoops.right)
+  Bubble { center: Vector { x: parent.shape.waist().x }, radius }
+}
+
+// It's born long and thin, like the neck that it was, and wobbles until it's round.
+pub fn Bubble.shape(self) -> Profile {
+  Profile.ball(@radius, stretch: (0.6 * (-2.2 * @age).exp() * (21.0 * @age).cos()).exp())
+}
+
+// It floats up between the hoops, and then wanders just above them, where it stays in reach.
+pub fn Bubble.drift(edit self, hoops: Hoops, seconds: F64) {
+  @age += seconds
+  height = max(hoops.left, hoops.right) + 12.0 + 3.0 * (0.8 * @age).sin()
+  goal = Vector {
+    x: 0.25 * hoops.gap * (0.5 * @age).sin(),
+    y: height,
+    z: 14.0 * (0.3 * @age).sin(),
+  }
+
+  @center += (goal - @center) * (min(0.06 * @age, 0.4) * seconds)
+}
