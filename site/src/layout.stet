@@ -1,0 +1,61 @@
+// How each shape of film is laid out flat on a grid. A tube or a ball is unrolled, with its profile
+// along the columns and a full turn down the rows. A disc is seen face on.
+import math { pi, tau }
+import ./grid { Grid, Place }
+
+pub table Layout | columns: Int | rows: Int {
+  tube           | 96           | 336
+  disc           | 144          | 144
+  ball           | 24           | 48
+}
+
+const disc_center = Place { column: 71.5, row: 71.5 }
+const disc_radius = 70.0
+
+// An angle round the hoops' axis, in turns from the top toward the front.
+pub data Bearing { turns: F64, up: F64, front: F64 }
+
+pub fn Bearing.new(turns: F64) -> Bearing {
+  Bearing { turns, up: (tau * turns).cos(), front: (tau * turns).sin() }
+}
+
+// `along` is the share of the way along the film's profile.
+pub fn Layout.place(self, along: F64, bearing: Bearing) -> Place {
+  match self {
+    :tube | :ball => Place { column: along * F64(@columns - 1), row: bearing.turns * F64(@rows) }
+    :disc =>
+      disc_center + Place { column: bearing.front, row: bearing.up } * (disc_radius * (1.0 - along))
+  }
+}
+
+// This is below 0 in the corners of a disc's grid, which are off the film.
+pub fn Layout.along(self, place: Place) -> F64 {
+  match self {
+    :tube | :ball => place.column / F64(@columns - 1)
+    :disc => 1.0 - (place - disc_center).length() / disc_radius
+  }
+}
+
+pub fn Layout.bearing(self, place: Place) -> Bearing {
+  offset = place - disc_center
+  match self {
+    :tube | :ball => Bearing(place.row / F64(@rows))
+    :disc => Bearing((offset.column.atan2(offset.row) / tau).floor_mod(1.0))
+  }
+}
+
+// How high a row is, from -1 at the bottom of the film to 1 at its top.
+pub fn Layout.height(self, row: F64) -> F64 {
+  match self {
+    :tube | :ball => (tau * row / F64(@rows)).cos()
+    :disc => ((row - disc_center.row) / disc_radius).clamp(-1.0, 1.0)
+  }
+}
+
+test "a place leads back to where it is on the film" {
+  layout = each(Layout.tube, :disc, :ball)
+  place = layout.place(0.25, Bearing(0.7))
+  expect layout.along(place).is_near(0.25, 1e-9) and layout.bearing(place).turns.is_near(0.7, 1e-9)
+  expect layout.height(layout.place(0.0, Bearing(0.0)).row).is_near(1.0, 1e-9)
+  expect layout.height(layout.place(0.0, Bearing(0.5)).row).is_near(-1.0, 1e-9)
+}
