@@ -12,7 +12,7 @@ const opening = 0.88
 // A puff multiplies the trapped air by this, and a sip undoes a puff.
 const puff = 1.2
 
-pub type Event = dipped | rejoined | snapped | burst | popped(Piece)
+pub type Event = dipped | rejoined | snapped | burst | popped(Piece) | drained(Piece)
 pub type Breath = puff | sip
 
 // `hoops` are where the hoops are now, and `wanted` is where they're gliding to.
@@ -69,8 +69,20 @@ fn Bench.lose(edit self, piece: Piece, cause: Event) {
   @latest = cause
 }
 
+pub fn Bench.advance(edit self, seconds: F64) {
+  @move(seconds)
+  for piece in Piece.all { @flow(piece, seconds) }
+}
+
+fn Bench.flow(edit self, piece: Piece, seconds: F64) {
+  shape = @film.shape_of(piece) else return
+  edit liquid = @film.liquid_of(piece) else return
+  liquid.flow(shape.area(), seconds)
+  if liquid.has_drained() { @lose(piece, :drained(piece)) }
+}
+
 // Moves the hoops and the film's shape on by `seconds`.
-pub fn Bench.move(edit self, seconds: F64) {
+fn Bench.move(edit self, seconds: F64) {
   ticks = (seconds / tension.longest_tick).ceil().to_int() else panic("the time isn't a number")
   for _ in 0..ticks { @tick(seconds / F64(ticks)) }
 }

@@ -19,10 +19,7 @@ fn Bench.slide_to(edit self, gap: F64) {
 fn Bench.states(self) -> (HoopState, HoopState) { (@film.state_of(:left), @film.state_of(:right)) }
 
 fn Bench.shapes(self) -> List<Profile> {
-  match @film {
-    :joined(sleeve) => [sleeve.shape]
-    :apart(remains) => [remains.left?.shape, remains.right?.shape].filter_map(shape => shape)
-  }
+  [Piece.sleeve, :left_skin, :right_skin].filter_map(piece => @film.shape_of(piece))
 }
 
 test "any hoops survive their dip, and pull apart into two flat skins and a bubble" (
@@ -85,6 +82,16 @@ test "popping what isn't there changes nothing" {
   var bench = opened()
   bench.pop(:bubble)
   expect bench == opened()
+}
+
+test "a piece that's left alone drains, and pops within a few minutes" {
+  var bench = opened()
+  bench.slide_to(90.0)
+  for _ in 0..2400 { bench.flow(:bubble, 0.05) }
+  expect bench.film.has(:bubble)
+  for _ in 0..2400 { bench.flow(:bubble, 0.05) }
+  expect bench.latest == :drained(:bubble) and not bench.film.has(:bubble)
+  expect bench.states() == (:capped, :capped)
 }
 
 type Step =

@@ -1,14 +1,17 @@
 // The tiny bubble that a sleeve's neck pinches off as it snaps.
 import ./hoops { Hoops }
-import ./profile { Profile }
+import ./liquid { Liquid }
+import ./profile { Profile, share_at }
 import ./sleeve { Sleeve }
 import ./space { Vector }
 
-pub data Bubble { center: Vector, radius: F64, age: F64 = 0.0 }
+pub data Bubble { center: Vector, radius: F64, liquid: Liquid, age: F64 = 0.0 }
 
 pub fn Bubble.pinched_from(parent: Sleeve, hoops: Hoops) -> Bubble {
   radius = 2.5 + 0.07 * min(hoops.left, hoops.right)
-  Bubble { center: Vector { x: parent.shape.waist().x }, radius }
+  neck = share_at(parent.shape.waist_index())
+  liquid = parent.liquid.part(neck - 0.1, neck + 0.1, :ball, Profile.ball(radius).area())
+  Bubble { center: Vector { x: parent.shape.waist().x }, radius, liquid }
 }
 
 // It's born long and thin, like the neck that it was, and wobbles until it's round.

@@ -2,9 +2,11 @@
 // joins both hoops, or at most one skin on each, and perhaps a bubble.
 import ./bubble { Bubble }
 import ./hoops { Hoops, Side }
-import ./profile { segments }
+import ./liquid { Liquid }
+import ./profile { Profile, segments }
 import ./skin { Skin }
 import ./sleeve { Sleeve, closed_radius }
+import ./space { Vector }
 
 pub type Film = joined(Sleeve) | apart(Remains)
 pub data Remains { left: Skin? = none, right: Skin? = none, bubble: Bubble? = none }
@@ -64,6 +66,41 @@ pub fn Film.move(edit self, hoops: Hoops, seconds: F64) {
       if edit remains.bubble is some(bubble) { bubble.drift(hoops, seconds) }
     }
   }
+}
+
+pub fn Film.liquid_of(self, piece: Piece) -> edit Liquid? {
+  match edit self {
+    :joined(sleeve) => if piece == :sleeve { return sleeve.liquid }
+    :apart(remains) => match piece {
+      :sleeve => {}
+      :left_skin => if edit remains.left is some(skin) { return skin.liquid }
+      :right_skin => if edit remains.right is some(skin) { return skin.liquid }
+      :bubble => if edit remains.bubble is some(bubble) { return bubble.liquid }
+    }
+  }
+
+  none
+}
+
+pub fn Film.shape_of(self, piece: Piece) -> Profile? {
+  match self {
+    :joined(sleeve) => if piece == :sleeve { sleeve.shape } else { none }
+    :apart(remains) => match piece {
+      :sleeve => none
+      :left_skin => remains.left?.shape
+      :right_skin => remains.right?.shape
+      :bubble => remains.bubble?.shape()
+    }
+  }
+}
+
+// The point that a piece's shape is measured from. Only the bubble leaves the hoops' axis.
+pub fn Film.center_of(self, piece: Piece) -> Vector {
+  if piece == :bubble and self is :apart(remains) and remains.bubble is some(bubble) {
+    return bubble.center
+  }
+
+  Vector {}
 }
 
 pub fn Film.remove(edit self, piece: Piece) {

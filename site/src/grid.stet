@@ -1,4 +1,5 @@
 // A number for each cell of a flat map of the film. The rows wrap round, as they do on a tube.
+import math
 
 // A place on a grid, or a velocity across it, counted in cells.
 pub data Place { column: F64 = 0.0, row: F64 = 0.0 }
@@ -17,6 +18,8 @@ pub fn Grid.filled_by(columns: Int, rows: Int, value: fn(Int, Int) -> F64) -> Gr
 
   Grid { columns, rows, cells }
 }
+
+pub fn Grid.average(self) -> F64 { math.sum(@cells) / F64(@cells.size) }
 
 // A row may be up to one turn outside the grid. A column that's outside it means the nearest edge.
 inline fn Grid.index(self, column: Int, row: Int) -> Int {

@@ -1,7 +1,8 @@
 // How each shape of film is laid out flat on a grid. A tube or a ball is unrolled, with its profile
 // along the columns and a full turn down the rows. A disc is seen face on.
-import math { pi, tau }
-import ./grid { Grid, Place }
+import math { tau }
+import ./grid { Place }
+import ./space { Vector }
 
 pub table Layout | columns: Int | rows: Int {
   tube           | 96           | 336
@@ -17,6 +18,11 @@ pub data Bearing { turns: F64, up: F64, front: F64 }
 
 pub fn Bearing.new(turns: F64) -> Bearing {
   Bearing { turns, up: (tau * turns).cos(), front: (tau * turns).sin() }
+}
+
+// The place that's `x` along the axis, and `radius` out from it on this bearing.
+pub fn Bearing.around(self, x: F64, radius: F64) -> Vector {
+  Vector { x, y: radius * @up, z: radius * @front }
 }
 
 // `along` is the share of the way along the film's profile.

@@ -1,12 +1,13 @@
 // The film that caps one hoop. Its profile runs from the hoop's rim to the axis.
 import ./hoops { Hoops, Side }
-import ./profile { Node, Profile, rim, segments }
+import ./liquid { Liquid }
+import ./profile { Node, Profile, rim, segments, share_at }
 import ./sleeve { Sleeve }
 import ./tension
 
 const drag = 11.0
 
-pub data Skin { shape: Profile }
+pub data Skin { shape: Profile, liquid: Liquid }
 
 // A skin reaches from the wire all the way to the middle, so it has no hole and no loose edge.
 pub spec fn Skin.covers(self, hoops: Hoops, side: Side) -> Bool {
@@ -23,7 +24,9 @@ pub fn Skin.cut_from(parent: Sleeve, hoops: Hoops, side: Side) -> Skin {
     :right => Profile.along(parent.shape.nodes[waist..].reversed().map(turned_over))
   }
 
-  Skin { shape: closed(half, hoops, side) }
+  wire = if side == :left { 0.0 } else { 1.0 }
+  liquid = parent.liquid.part(wire, share_at(waist), :disc, half.area())
+  Skin { shape: closed(half, hoops, side), liquid }
 }
 
 // Reversing a profile turns its normals round.

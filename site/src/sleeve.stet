@@ -1,5 +1,6 @@
-// The shape of the film that joins the hoops, with its ends open or with air trapped inside.
+// The film that joins the hoops, with its ends open or with air trapped inside.
 import ./hoops { Hoops }
+import ./liquid { Liquid }
 import ./profile { Profile, rim, segments, share_at }
 import ./tension
 
@@ -19,7 +20,7 @@ const draft = 420.0
 const pump_rate = 7.0
 
 // `trapped` is the volume that lids on the hoops hold in, or none if the ends are open.
-pub data Sleeve { shape: Profile, trapped: F64? = none, age: F64 = 0.0 }
+pub data Sleeve { shape: Profile, liquid: Liquid, trapped: F64? = none, age: F64 = 0.0 }
 
 pub fn Sleeve.new(hoops: Hoops) -> Sleeve {
   claim result.shape.first().is_on(hoops, :left) and result.shape.last().is_on(hoops, :right)
@@ -34,7 +35,8 @@ pub fn Sleeve.new(hoops: Hoops) -> Sleeve {
   }
 
   nodes[segments] = right
-  Sleeve { shape: Profile { nodes } }
+  shape = Profile { nodes }
+  Sleeve { shape, liquid: Liquid.fresh(shape.area()) }
 }
 
 // The air inside, counting any that's still being pumped in or out.
