@@ -1,6 +1,7 @@
 // The whole experiment, and everything that can happen to it. Other files can only change a Bench
 // through these methods, so its claims hold whatever the page does.
 import ./catenoid
+import ./engine
 import ./film { Film, Piece }
 import ./hoops { Hoops, Side, least_gap }
 import ./sleeve { Sleeve, closed_radius }
@@ -77,7 +78,7 @@ pub fn Bench.advance(edit self, seconds: F64) {
 fn Bench.flow(edit self, piece: Piece, seconds: F64) {
   shape = @film.shape_of(piece) else return
   edit liquid = @film.liquid_of(piece) else return
-  liquid.flow(shape.area(), seconds)
+  liquid = engine.flowed(copy liquid, shape.area(), seconds)
   if liquid.has_drained() { @lose(piece, :drained(piece)) }
 }
 

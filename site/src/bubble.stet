@@ -22,7 +22,7 @@ pub fn Bubble.shape(self) -> Profile {
 // It floats up between the hoops, and then wanders just above them, where it stays in reach.
 pub fn Bubble.drift(edit self, hoops: Hoops, seconds: F64) {
   @age += seconds
-  height = max(hoops.left, hoops.right) + 12.0 + 3.0 * (0.8 * @age).sin()
+  height = max(hoops.left, hoops.right) + 11.0 + 3.0 * (0.8 * @age).sin()
   goal = Vector {
     x: 0.25 * hoops.gap * (0.5 * @age).sin(),
     y: height,

@@ -5,7 +5,7 @@ const eye_distance = 620.0
 
 // The screen shows at least this much of the bench, around a point just below the hoops' axis.
 const view_width = 230.0
-const view_height = 196.0
+const view_height = 184.0
 const aim = Vector { y: -9.0 }
 
 // These keep the two hoops apart on the screen, and the rail below them.

@@ -13,6 +13,12 @@ pub data Color { red: F64 = 0.0, green: F64 = 0.0, blue: F64 = 0.0 }
 pub Color is vector
 
 const white = Color { red: 255.0, green: 255.0, blue: 255.0 }
+
+// White light, as each visible wavelength with the color that the eye sees in it.
+const spectrum: List<(F64, Color)> = List
+  .filled_by(35, i => 390.0 + 10.0 * F64(i))
+  .map(wavelength => (wavelength, linear_color_of(wavelength)))
+
 const color_by_detour: List<Color> = List.filled_by(longest_detour + 1, i => interference(F64(i)))
 
 // This is the only source of a film's color, and it knows nothing but these two numbers. `facing`
@@ -32,9 +38,8 @@ pub fn film_color(thickness: F64, facing: F64) -> Color {
 // with no detour the two cancel, and the thinnest film is black.
 fn interference(detour: F64) -> Color {
   var reflected = Color {}, all = Color {}
-  for wavelength in 390..=730 by 10 {
-    seen = linear_color_of(F64(wavelength))
-    reflected += seen * (pi * detour / F64(wavelength)).sin().powi(2)
+  for (wavelength, seen) in spectrum {
+    reflected += seen * (pi * detour / wavelength).sin().powi(2)
     all += seen
   }
 

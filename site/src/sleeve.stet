@@ -8,7 +8,7 @@ import ./tension
 pub const closed_radius = 1.0
 
 // Trapped air bursts a sleeve that swells past this radius, or this far past a hoop's face.
-const bursting_radius = 84.0
+const bursting_radius = 80.0
 const bursting_overhang = 9.0
 
 const drag = 2.6

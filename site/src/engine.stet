@@ -1,0 +1,12 @@
+// The heavy work of each frame, which the page runs as Wasm.
+import ./camera { Camera }
+import ./film { Film }
+import ./liquid { Liquid }
+import ./picture { Picture }
+
+export fn flowed(take liquid: Liquid, area: F64, seconds: F64) -> Liquid {
+  liquid.flow(area, seconds)
+  liquid
+}
+
+export fn picture_of(film: Film, camera: Camera) -> Picture? { Picture.of(film, camera) }
