@@ -8,9 +8,14 @@ pub Place is vector
 pub fn Place.of(column: Int, row: Int) -> Place { Place { column: F64(column), row: F64(row) } }
 pub fn Place.length(self) -> F64 { (@column * @column + @row * @row).sqrt() }
 
-pub data Grid { columns: Int, rows: Int, cells: List<F64> }
+// With a bound on a grid's size, finding a cell needs no tests for overflow, which are slow in
+// Wasm.
+const most_cells = 1024
+pub type Extent = Int where 1 <= it <= most_cells
 
-pub fn Grid.filled_by(columns: Int, rows: Int, value: fn(Int, Int) -> F64) -> Grid {
+pub data Grid { columns: Extent, rows: Extent, cells: List<F64> }
+
+pub inline fn Grid.filled_by(columns: Extent, rows: Extent, value: fn(Int, Int) -> F64) -> Grid {
   var cells = List.filled(columns * rows, 0.0)
   for row in 0..rows {
     for column in 0..columns { cells[row * columns + column] = value(column, row) }
@@ -78,8 +83,14 @@ pub fn Grid.dab(edit self, center: Place, radius: F64, change: fn(F64, F64) -> F
 
 // The cell that a place is in, and how far across it the place is.
 inline fn locate(place: Place) -> (Int, Int, Place) {
-  corner = Place { column: place.column.floor(), row: place.row.floor() }
-  (corner.column.to_int_clamped(), corner.row.to_int_clamped(), place - corner)
+  ((column, across), (row, down)) = (split(place.column), split(place.row))
+  (column, row, Place { column: across, row: down })
+}
+
+// A number's floor, and the fraction that's left. Going by fixed point takes just one conversion.
+inline fn split(number: F64) -> (Int, F64) {
+  fixed = (number * 65536.0).to_int_clamped(-most_cells * 65536, most_cells * 65536)
+  (fixed >> 16, F64(fixed & 65535) * (1.0 / 65536.0))
 }
 
 inline fn blend(from: F64, to: F64, share: F64) -> F64 { from + (to - from) * share }

@@ -5,7 +5,7 @@ import ./grid { Place }
 import ./space { Vector }
 
 pub table Layout | columns: Int | rows: Int {
-  tube           | 96           | 336
+  tube           | 96           | 288
   disc           | 144          | 144
   ball           | 24           | 48
 }
@@ -57,6 +57,9 @@ pub fn Layout.height(self, row: F64) -> F64 {
     :disc => ((row - disc_center.row) / disc_radius).clamp(-1.0, 1.0)
   }
 }
+
+// How much higher the film gets from one row to the next.
+pub fn Layout.rise(self, row: F64) -> F64 { @height(row + 0.5) - @height(row - 0.5) }
 
 test "a place leads back to where it is on the film" {
   layout = each(Layout.tube, :disc, :ball)

@@ -1,6 +1,8 @@
 // The liquid in one piece of film, as a map of its thickness in nanometers.
+import math { tau }
+import ./current { Current }
 import ./grid { Grid, Place }
-import ./layout { Layout }
+import ./layout { Bearing, Layout }
 import ./optics { thickest }
 
 // Two layers of soap, with nothing left between them.
@@ -8,7 +10,7 @@ const thinnest = 5.0
 
 // A film whose average thickness falls to this pops by itself.
 const drained_thickness = 45.0
-const fresh_thickness = 950.0
+const fresh_thickness = 880.0
 
 // Each second, this share of the liquid drips off the hoops.
 const drip_rate = 0.014
@@ -17,17 +19,25 @@ const drip_rate = 0.014
 const settling_rate = 0.05
 
 // A film with twice the area isn't half as thick, since it draws liquid from the wet wires.
-const thinning_power = 0.3
+const thinning_power = 0.25
+
+const gust_spin = 8.0
+const plumes_a_second = 7.0
+const growing_plumes = 4
 
 // `area` is the film's area when the liquid was last spread over it.
-pub data Liquid { layout: Layout, thickness: Grid, area: F64 }
+pub data Liquid { layout: Layout, thickness: Grid, current: Current, area: F64, age: F64 = 0.0 }
 
+// A sleeve comes out of the soap marbled, and still swirling.
 pub fn Liquid.fresh(area: F64) -> Liquid {
-  Liquid.filled_by(
-    :tube,
-    area,
-    place => fresh_thickness * settled_share(Layout.tube.height(place.row)),
-  )
+  var liquid = Liquid.filled_by(:tube, area, place => {
+    turn = tau * place.row / F64(Layout.tube.rows)
+    marbling = (7.0 * turn + 2.5 * (place.column / 9.0 + 3.0 * turn).sin()).sin()
+    fresh_thickness * settled_share(Layout.tube.height(place.row)) * (1.0 + 0.07 * marbling)
+  })
+
+  for number in 0..12 { liquid.gust(number + 100) }
+  liquid
 }
 
 // The liquid of a stretch of this film, laid out for a new piece. `from` and `to` are shares of the
@@ -45,7 +55,7 @@ fn Liquid.filled_by(layout: Layout, area: F64, thickness_at: fn(Place) -> F64) -
     layout.rows,
     (column, row) => thickness_at(Place.of(column, row)),
   )
-  Liquid { layout, thickness, area }
+  Liquid { layout, thickness, current: Current.still(layout), area }
 }
 
 pub fn Liquid.average(self) -> F64 { @thickness.average() }
@@ -55,6 +65,51 @@ pub fn Liquid.has_drained(self) -> Bool { @average() <= drained_thickness }
 pub fn Liquid.flow(edit self, area: F64, seconds: F64) {
   @drain((@area / area).pow(thinning_power) * (1.0 - drip_rate * seconds), seconds)
   @area = area
+  @disturb(seconds)
+  @age += seconds
+  @current.advance(@thickness, @layout, seconds)
+  @thickness = @current.carry(@thickness, seconds)
+}
+
+// A real film is never still. The wire sucks thin patches into it, which float up as plumes, and
+// now and then a gust sets it swirling.
+fn Liquid.disturb(edit self, seconds: F64) {
+  // The bubble has no wire, and is smaller than a gust.
+  if @layout == :ball { return }
+
+  // A skin has about half the area of a sleeve, so it catches half as many gusts.
+  gusts_a_second = if @layout == :tube { 3.0 } else { 1.5 }
+  for number in count_by(@age, gusts_a_second)..count_by(@age + seconds, gusts_a_second) {
+    @gust(number)
+  }
+
+  oldest = count_by(@age, plumes_a_second)
+  for number in oldest..oldest + growing_plumes { @feed_plume(number, seconds) }
+}
+
+fn count_by(age: F64, rate: F64) -> Int { (age * rate).to_int_clamped() }
+
+fn Liquid.gust(edit self, number: Int) {
+  (turns, along, size) = scatter(number)
+  spin = if number % 2 == 0 { gust_spin } else { -gust_spin }
+  @current.twist(@layout.place(0.15 + 0.7 * along, Bearing(turns)), 14.0 + 16.0 * size, spin)
+}
+
+fn Liquid.feed_plume(edit self, number: Int, seconds: F64) {
+  (turns, along, size) = scatter(number)
+  from_wire = 0.04 + 0.3 * along * along
+  is_far_end = @layout == :tube and number % 2 == 0
+  place = @layout.place(
+    if is_far_end { 1.0 - from_wire } else { from_wire },
+    Bearing(0.27 + 0.46 * turns),
+  )
+  @thickness.dab(place, 4.0 + 4.0 * size, (value, weight) => value * (1.0 - weight * seconds))
+}
+
+// Multiples of an irrational number fall all over 0 to 1, with no pattern that the eye can find.
+fn scatter(number: Int) -> (F64, F64, F64) {
+  n = F64(number)
+  ((n * 0.819173).floor_mod(1.0), (n * 0.671044).floor_mod(1.0), (n * 0.549700).floor_mod(1.0))
 }
 
 // Thins the whole film to the share that's `kept`, and lets it settle toward the bottom.

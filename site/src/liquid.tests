@@ -4,6 +4,11 @@ fn Liquid.at(self, along: F64, turns: F64) -> F64 {
   @thickness.sample(@layout.place(along, Bearing(turns)))
 }
 
+// Gusts move the liquid about, so this averages over a sixth of a turn.
+fn Liquid.around(self, turns: F64) -> F64 {
+  Grid.filled_by(5, 9, (i, k) => @at(0.1 * F64(i), turns + 0.02 * F64(k - 4))).average()
+}
+
 fn Liquid.rest(edit self, tenths: Int) {
   for _ in 0..tenths * 2 { @flow(@area, 0.05) }
 }
@@ -14,13 +19,23 @@ test "an even film thins, and most of all at the top" {
   var liquid = even(each(Layout.tube, :disc, :ball))
   liquid.rest(50)
   expect 520.0 < liquid.average() < 565.0
-  expect liquid.at(0.3, 0.0) + 80.0 < liquid.at(0.3, 0.5)
+
+  // At first the plumes thin the bottom too, since that's where they start.
+  liquid.rest(50)
+  expect liquid.around(0.0) + 80.0 < liquid.around(0.5)
+}
+
+test "settling moves liquid from the top to the bottom, and loses none" {
+  var liquid = even(:disc)
+  for _ in 0..100 { liquid.drain(1.0, 0.05) }
+  expect liquid.average().is_near(600.0, 1e-6)
+  expect liquid.at(0.3, 0.0).is_near(539.5, 0.5) and liquid.at(0.3, 0.5).is_near(660.5, 0.5)
 }
 
 test "stretching thins a film, and letting it back thickens it again" {
   var liquid = even(:ball)
   liquid.flow(2.0, 0.0)
-  expect liquid.average().is_near(487.35, 0.01)
+  expect liquid.average().is_near(504.54, 0.01)
   liquid.flow(1.0, 0.0)
   expect liquid.average().is_near(600.0, 0.01)
 }
@@ -29,6 +44,26 @@ test "a skin keeps the pattern of its own end of the sleeve" {
   tube = Liquid.filled_by(:tube, 1.0, place => 400.0 + 200.0 * place.column / 95.0 + place.row)
   disc = tube.part(1.0, 0.5, :disc, 1.0)
 
-  // Halfway in on the disc was three quarters along the tube, and a quarter turn is row 84.
-  expect disc.at(0.5, 0.25).is_near(400.0 + 150.0 + 84.0, 0.5)
+  // Halfway in on the disc was three quarters along the tube, and a quarter turn is row 72.
+  expect disc.at(0.5, 0.25).is_near(400.0 + 150.0 + 72.0, 0.5)
+}
+
+// The average height of the film that's much thinner than the rest.
+fn Liquid.height_of_patch(self) -> F64 {
+  var total = 0.0, count = 0.0
+  for i, cell in @thickness.cells {
+    if cell > 250.0 { continue }
+    total += @layout.height(F64(i / @layout.columns))
+    count += 1.0
+  }
+
+  total / count
+}
+
+test "a thin patch floats up, on either side of a sleeve and on a skin" {
+  var liquid = even(each(Layout.tube, :disc))
+  liquid.thickness.dab(liquid.layout.place(0.5, Bearing(each(0.25, 0.75))), 9.0, (_, _) => 100.0)
+  expect liquid.height_of_patch().is_near(0.0, 0.01)
+  liquid.rest(10)
+  expect liquid.height_of_patch() > 0.1
 }

@@ -3,11 +3,11 @@ import ./camera { Camera, Point }
 import ./film { Film }
 import ./grid { Grid }
 import ./mesh { Mesh, Sight, Triangle }
-import ./optics { Color, film_color }
+import ./optics { Color, dimmed, film_color }
 
-// A layer lets this share of the film behind it show. A real one passes nearly all, but then the
-// two sides of a sleeve wash each other out.
-const see_through = 0.2
+// A layer lets this much of the film behind it show, out of 255. A real one passes nearly all, but
+// then the two sides of a sleeve wash each other out.
+const see_through: u8 = 110
 
 // The part of the screen that has film in it, as red, green, blue and alpha bytes.
 pub data Picture { left: Int, top: Int, width: Int, height: Int, pixels: List<u8> }
@@ -54,9 +54,10 @@ fn Picture.fill(edit self, triangle: Triangle, thickness: Grid) {
     start = max(pixel_after(min(long, short)), @left)
     offset = Point { x: F64(start) + 0.5, y: level } - triangle.a.point
     var sight = triangle.a.sight + across * offset.x + down * offset.y
+    row_start = (y - @top) * @width - @left
     for x in start..min(pixel_after(max(long, short)), @left + @width) {
       color = film_color(thickness.sample(sight.place), sight.facing.abs())
-      @lay(4 * ((y - @top) * @width + x - @left), color)
+      @lay(4 * (row_start + x), color)
       sight += across
     }
   }
@@ -71,8 +72,8 @@ inline fn Picture.lay(edit self, at: Int, color: Color) {
   pixel[3] = 255
 }
 
-inline fn over(front: F64, behind: u8) -> u8 {
-  u8((front + see_through * F64(behind)).to_int_clamped(0, 255))
+inline fn over(front: u8, behind: u8) -> u8 {
+  front + dimmed(255 - front, dimmed(behind, see_through))
 }
 
 // How the sight changes with one pixel across and one down. It's none if the triangle is edge on.

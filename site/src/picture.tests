@@ -8,16 +8,19 @@ fn Picture.color_at(self, x: Int, y: Int) -> Color? {
   if not (@left <= x < @left + @width and @top <= y < @top + @height) { return none }
   pixel = @pixels[4 * ((y - @top) * @width + x - @left)..]
   if pixel[3] == 0 { return none }
-  Color { red: F64(pixel[0]), green: F64(pixel[1]), blue: F64(pixel[2]) }
+  Color { red: pixel[0], green: pixel[1], blue: pixel[2] }
 }
 
-fn Color.is_near(self, exact: Color) -> Bool {
-  [(@red, exact.red), (@green, exact.green), (@blue, exact.blue)].all(
-    ((shown, wanted)) => shown.is_near(min(wanted, 255.0), 3.0)
-  )
-}
+fn Color.channels(self) -> [F64; 3] { [F64(@red), F64(@green), F64(@blue)] }
 
-fn tube() -> Film { :joined(Sleeve(Hoops { gap: 60.0 })) }
+// A cylinder whose thickness is 300 nm at its top, and 2 nm more for each degree round from there.
+fn tube() -> Film {
+  var sleeve = Sleeve(Hoops { gap: 60.0 })
+  Grid { columns, rows, .. } = sleeve.liquid.thickness
+  sleeve.liquid.thickness =
+    Grid.filled_by(columns, rows, (_, row) => 300.0 + 720.0 * F64(row) / F64(rows))
+  :joined(sleeve)
+}
 
 // The film just before it snaps, or just after.
 fn collapsing(has_snapped: Bool) -> Film {
@@ -39,11 +42,11 @@ test "a tube is drawn where perspective puts it, with no holes" {
 }
 
 test "a point finds the near side of a tube first, with its thickness and angle" {
-  // This ray passes 25 mm above the axis, so it meets both sides at 30°. On the near side that's
-  // 22.6 mm up, where a fresh film is 950 × (1 - 0.65 × 22.6 / 50) nm thick.
+  // This ray passes 25 mm above the axis, so it meets both sides at 30°. It climbs at 3.1°, so
+  // those are 63.1° and 303.1° round from the top.
   spots = Mesh.of(tube(), front).spots_at(tube(), Point { x: 115.3, y: 66.0 })
   expect spots.size == 2 and spots.all(spot => spot.facing.is_near(0.866, 0.005))
-  expect spots[0].thickness.is_near(671.0, 2.0) and spots[1].thickness < 630.0
+  expect spots[0].thickness.is_near(426.3, 0.5) and spots[1].thickness.is_near(906.2, 0.5)
 }
 
 test "each pixel's color comes from the thickness and angle of its layers, and from nothing else" {
@@ -55,13 +58,17 @@ test "each pixel's color comes from the thickness and angle of its layers, and f
   for y in 0..200 by 7 {
     for x in 30..200 by 5 {
       spots = mesh.spots_at(film, Point { x: F64(x) + 0.5, y: F64(y) + 0.5 })
-      var expected = Color {}
-      for spot in reverse spots {
-        expected = film_color(spot.thickness, spot.facing) + expected * 0.2
+      expect (picture.color_at(x, y) is none) == spots.is_empty()
+      for channel, shown in (picture.color_at(x, y) else Color {}).channels() {
+        var expected = 0.0
+        for spot in reverse spots {
+          layer = film_color(spot.thickness, spot.facing).channels()[channel]
+          expected = layer + 0.433 * expected * (1.0 - layer / 255.0)
+        }
+
+        expect shown.is_near(expected, if spots.size > 1 { 3.0 } else { 0.0 })
       }
 
-      expect (picture.color_at(x, y) is none) == spots.is_empty()
-      expect (picture.color_at(x, y) else Color {}).is_near(expected)
       lone_layers += Int(spots.size == 1)
     }
   }

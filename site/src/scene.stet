@@ -30,25 +30,17 @@ pub fn draw(
   pen.fill_rect(0, 0, camera.width + 1.0, camera.height + 1.0)
   draw_rail(pen, lens)
   draw_limit(pen, bench, lens)
+  draw_stands(pen, bench, lens, in_front: false)
+  film_density = min(density, (most_film_pixels / (camera.width * camera.height)).sqrt())
+  draw_film(pen, sheet, bench, camera, film_density)
+  draw_stands(pen, bench, lens, in_front: true)
+}
+
+fn draw_stands(pen: CanvasRenderingContext2D, bench: Bench, lens: Lens, in_front: Bool) {
   for side in Side.all {
+    if is_in_front(bench.hoops, side, lens) != in_front { continue }
     draw_stand(pen, Stand.of(bench.hoops, side, lens), lens.scale)
   }
-
-  draw_film(
-    pen,
-    sheet,
-    bench,
-    camera,
-    min(density, (most_film_pixels / (camera.width * camera.height)).sqrt()),
-  )
-
-  // The hoops are drawn again on top, and faintly if they're behind the film.
-  for side in Side.all.sorted_by(side => is_in_front(bench.hoops, side, lens)) {
-    pen.global_alpha = if is_in_front(bench.hoops, side, lens) { 1.0 } else { 0.22 }
-    draw_stand(pen, Stand.of(bench.hoops, side, lens), lens.scale)
-  }
-
-  pen.global_alpha = 1.0
 }
 
 fn draw_film(
@@ -66,7 +58,9 @@ fn draw_film(
   sheet_pen.clear_rect(0, 0, sheet.width, sheet.height)
   sheet_pen.put_image_data(ImageData(Uint8ClampedArray(picture.pixels), width), 0, 0)
 
+  // The film's light is added to what's behind it, so the far hoop shows through.
   pen.save()
+  pen.global_composite_operation = :screen
   pen.scale(1.0 / density, 1.0 / density)
   pen.draw_image(sheet, 0, 0, width, height, picture.left, picture.top, width, height)
   pen.restore()
