@@ -4,27 +4,39 @@
 
 :root {
   --backdrop: #07080d;
+  --cream: #f3e6c8;
+  --quiet: #9aa3bd;
+  --line: #20243a;
   --font-heading: "Iowan Old Style", "Palatino Linotype", Palatino, Georgia, serif;
-  color-scheme: dark;
 }
 
 body { background: var(--backdrop) }
 
 main {
   display: grid;
+  grid-template: minmax(0, 1fr) / minmax(0, 1fr) 21rem;
   height: 100dvh;
 }
+
+/* The stage */
 
 .theater {
   display: grid;
   grid-template: auto minmax(0, 1fr) auto / minmax(0, 1fr);
-  min-height: 0;
   background: var(--backdrop);
 }
 
+.theater > header {
+  display: flex;
+  flex-wrap: wrap;
+  align-items: center;
+  gap: 0.5rem 0.75rem;
+  padding: 0.9rem 1.5rem 0;
+}
+
 h1 {
-  padding: 1rem 1.5rem 0;
-  color: #f3e6c8;
+  margin-inline-end: auto;
+  color: var(--cream);
   font-size: 1.6rem;
   font-weight: 400;
 }
@@ -32,4 +44,102 @@ h1 {
 #stage {
   width: 100%;
   height: 100%;
+}
+
+/* Its height is fixed, so that the stage doesn't change size when the words do. */
+.caption {
+  height: 4rem;
+  padding: 0 1rem;
+  color: var(--quiet);
+  text-align: center;
+}
+
+.caption strong {
+  display: block;
+  color: var(--cream);
+  font: italic 400 1.3rem/1.35 var(--font-heading);
+}
+
+/* The panel */
+
+aside {
+  overflow-y: auto;
+  border-inline-start: 1px solid var(--line);
+  background: #0d0f18;
+}
+
+aside section {
+  display: grid;
+  align-content: start;
+  gap: 0.75rem;
+  padding: 1.1rem 1.25rem;
+}
+
+aside section + section { border-top: 1px solid var(--line) }
+
+.figures {
+  display: grid;
+  grid-template-columns: repeat(3, 1fr);
+  gap: 0;
+  margin-bottom: 0.25rem;
+}
+
+.figures dt {
+  color: var(--quiet);
+  font-size: 0.8rem;
+}
+
+.figures dd {
+  color: var(--cream);
+  font: 1.45rem var(--font-heading);
+  font-variant-numeric: lining-nums tabular-nums;
+  white-space: nowrap;
+}
+
+.slider {
+  display: flex;
+  flex-wrap: wrap;
+  align-items: center;
+  gap: 0.2rem 0.5rem;
+}
+
+.slider input { width: 100% }
+
+.amount {
+  margin-inline-start: auto;
+  color: var(--quiet);
+  font-variant-numeric: tabular-nums;
+}
+
+.state {
+  padding: 0 0.5rem;
+  border-radius: 1rem;
+  background: color-mix(in srgb, currentColor 14%, transparent);
+  font-size: 0.75rem;
+}
+
+.state-bare { color: var(--quiet) }
+.state-capped { color: #f59be4 }
+.state-joined { color: #62dcc4 }
+
+.pair {
+  display: grid;
+  grid-template-columns: 1fr 1fr;
+  gap: 0.5rem;
+}
+
+@media (max-width: 56rem) {
+  main {
+    display: block;
+    height: auto;
+  }
+
+  .theater { grid-template-rows: auto min(100vw, 70svh) auto }
+  .theater > header { padding-inline: 1rem }
+  .caption { height: 5.25rem }
+
+  aside {
+    border-inline-start: none;
+    border-top: 1px solid var(--line);
+  }
 }

@@ -1,13 +1,84 @@
-import test_tabs { TestColor, css, open_tab, wait }
+import test_tabs { css, wait }
+import ./visit { figure, headline, is_drawn, open_bench, states }
 
 with test_tabs
 
-const backdrop = TestColor { r: 7, g: 8, b: 13, a: 255 }
+test "the page opens on a catenoid, and gives its true figures" {
+  tab = open_bench()
+  wait(1s)
+  expect headline(tab) == "Draw the hoops apart." and states(tab) == "joined joined"
+  expect tab.texts(css(".amount")) == ["58 mm", "100 mm", "100 mm"]
 
-test "the page opens on a film, against a dark backdrop" {
-  tab = open_tab("/")
-  wait(500ms)
-  stage = tab.bounding_box(css("#stage"))
-  expect tab.color_at(css("#stage"), 5.0, 5.0) == backdrop
-  expect tab.color_at(css("#stage"), stage.width * 0.45, stage.height / 2.0) != backdrop
+  // 38.6 × cosh(29 / 38.6) is 50, and that catenoid holds 328 mL.
+  expect figure(tab, "Waist").is_near(77.2, 1.0) and figure(tab, "Air inside").is_near(328.0, 2.0)
+  expect figure(tab, "Snaps past") == 66.0
+  expect is_drawn(tab, 0.0, 36.0) and not is_drawn(tab, 0.0, 41.0)
+}
+
+test "the waist holds at 65 mm, and at 68 it snaps into two skins" {
+  tab = open_bench()
+  tab.type("Gap", "65")
+  wait(2s)
+  expect headline(tab) == "The waist is shivering."
+  expect is_drawn(tab, 0.0, 29.0) and not is_drawn(tab, 0.0, 36.0)
+
+  tab.type("Gap", "68")
+  wait(2s)
+  expect headline(tab) == "Snap! Two flat skins and a tiny bubble."
+    and states(tab) == "capped capped"
+  expect is_drawn(tab, -34.0, -25.0)
+    and is_drawn(tab, 34.0, -25.0)
+    and not is_drawn(tab, 0.0, -25.0)
+  expect tab.texts(css(".figures dd")) == ["–", "–", "66 mm"]
+  expect tab.is_disabled("Puff in") and tab.is_disabled("Trap the air")
+
+  tab.type("Gap", "8")
+  wait(2s)
+  expect headline(tab) == "The skins have joined up." and states(tab) == "joined joined"
+}
+
+test "shrinking a hoop snaps the sleeve, and a dip gives one that fits" {
+  tab = open_bench()
+  tab.type("Right hoop", "40")
+  wait(1s)
+  expect states(tab) == "capped capped" and figure(tab, "Snaps past") == 40.0
+  expect is_drawn(tab, -29.0, 40.0) and not is_drawn(tab, 29.0, 40.0)
+
+  tab.click("Dip again")
+  tab.click("Dip again")
+  wait(2s)
+  expect states(tab) == "joined joined"
+  expect tab.texts(css(".amount")) == ["35 mm", "100 mm", "40 mm"] and tab.value("Gap") == "35"
+}
+
+test "trapped air keeps its volume, bulges when it's squeezed, and at last bursts" {
+  tab = open_bench()
+  tab.click("Trap the air")
+  air = figure(tab, "Air inside")
+  tab.type("Gap", "32")
+  wait(1s)
+  expect headline(tab) == "The trapped air makes it bulge." and figure(tab, "Air inside") == air
+
+  // An arc that rises 10 mm over 32 adds 77 mL to the cylinder's 251.
+  expect figure(tab, "Bulge").is_near(120.0, 1.0)
+  expect is_drawn(tab, 0.0, 57.0) and not is_drawn(tab, 0.0, 64.0)
+
+  tab.type("Gap", "8")
+  wait(1s)
+  expect headline(tab) == "The trapped air burst the sleeve." and states(tab) == "bare bare"
+  expect not tab.is_checked("Trap the air")
+}
+
+test "a puff adds a fifth, a sip takes it back, and opening the lids lets it go" {
+  tab = open_bench()
+  air = figure(tab, "Air inside")
+  tab.click("Puff in")
+  tab.click("Puff in")
+  tab.click("Sip out")
+  wait(1s)
+  expect tab.is_checked("Trap the air") and figure(tab, "Air inside").is_near(1.2 * air, 1.2)
+
+  tab.click("Trap the air")
+  wait(3s)
+  expect figure(tab, "Air inside").is_near(328.0, 2.0)
 }

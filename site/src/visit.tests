@@ -1,0 +1,37 @@
+// Steps and questions that the page's tests share.
+import test_tabs { BrowserTab, TestColor, css, open_blank_tab, wait }
+
+pub const stage = css("#stage")
+
+// A small window and few frames keep the tests quick. By the end, the hoops have opened to 58 mm.
+pub fn open_bench() -> BrowserTab {
+  tab = open_blank_tab()
+  tab.resize(1000, 560)
+  tab.set_frame_rate(20)
+  tab.visit("/")
+  wait(2s)
+  tab
+}
+
+pub fn headline(tab: BrowserTab) -> Text { tab.texts(css(".caption strong")).join("") }
+pub fn states(tab: BrowserTab) -> Text { tab.texts(css(".state")).join(" ") }
+
+pub fn figure(tab: BrowserTab, label: Str) -> F64 {
+  position = tab.texts(css(".figures dt")).find(label) else panic("there's no such figure")
+  tab.texts(css(".figures dd"))[position].cut(' ').0.to_float() else panic("it has no number")
+}
+
+// Where a place on the bench is on the stage, until the view is turned. This repeats the camera's
+// sums in another form, so that a slip in those shows.
+pub fn on_stage(tab: BrowserTab, x: F64, y: F64, z: F64 = 0.0) -> (F64, F64) {
+  box = tab.bounding_box(stage)
+  (across, nearer, above) = (0.9359 * x - 0.3523 * z, 0.3523 * x + 0.9359 * z, y + 9.0)
+  distance = 620.0 - 0.9902 * nearer - 0.1395 * above
+  scale = min(box.width / 230.0, box.height / 184.0) * 620.0 / distance
+  (box.width / 2.0 + scale * across, box.height / 2.0 - scale * (0.9902 * above - 0.1395 * nearer))
+}
+
+pub fn is_drawn(tab: BrowserTab, x: F64, y: F64, z: F64 = 0.0) -> Bool {
+  (left, top) = on_stage(tab, x, y, z: z)
+  tab.color_at(stage, left, top) != TestColor { r: 7, g: 8, b: 13, a: 255 }
+}

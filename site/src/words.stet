@@ -1,0 +1,82 @@
+// What the page says about the bench.
+import ./bench { Bench }
+import ./catenoid
+import ./film { Film }
+import ./hoops { Hoops }
+import ./sleeve { Sleeve }
+
+// An open sleeve is on the brink from this share of its widest gap.
+const brink = 0.94
+
+// What's happening, and what to try next.
+pub fn caption(bench: Bench) -> (Text, Text) {
+  if bench.film is :joined(sleeve) {
+    return if bench.is_sealed() { about_sealed(sleeve, bench.hoops) } else { about_open(bench) }
+  }
+
+  headline = match bench.latest {
+    :snapped => "Snap! Two flat skins and a tiny bubble."
+    :burst => "The trapped air burst the sleeve."
+    :popped(piece) => "Pop goes the {piece.label}."
+    :drained(piece) => "The {piece.label} drained away."
+    :dipped | :rejoined => panic("the sleeve went for no reason")
+  }
+
+  (headline, way_back(bench.film))
+}
+
+fn about_open(bench: Bench) -> (Text, Text) {
+  stretch = bench.hoops.gap / catenoid.widest_gap(bench.hoops)
+  if stretch > 1.0 {
+    ("Too far!", "Nothing can hold the waist open now.")
+  } else if stretch > brink {
+    ("The waist is shivering.", "Past the red marks, it will close.")
+  } else if bench.latest == :rejoined and bench.hoops.are_touching() {
+    ("The skins have joined up.", "Draw the hoops apart again.")
+  } else {
+    ("Draw the hoops apart.", "Drag either one by its wire or its knob.")
+  }
+}
+
+fn about_sealed(sleeve: Sleeve, hoops: Hoops) -> (Text, Text) {
+  if is_bulging(sleeve, hoops) {
+    ("The trapped air makes it bulge.", "Pull to slim it. Squeeze or puff too much, and it bursts.")
+  } else {
+    ("Glass lids trap the air.", "Push the hoops together, or puff, to make it bulge.")
+  }
+}
+
+fn way_back(film: Film) -> Text {
+  if film.has(:left_skin) and film.has(:right_skin) {
+    "Touch the hoops together to join the skins, or dip again."
+  } else {
+    "Dip the hoops for a fresh sleeve."
+  }
+}
+
+fn is_bulging(sleeve: Sleeve, hoops: Hoops) -> Bool {
+  sleeve.shape.widest_radius() > max(hoops.left, hoops.right) + 0.5
+}
+
+pub data Figure { label: Text, value: Text = "–" }
+
+// Widths are given as diameters, like the hoops' sizes.
+pub fn figures(bench: Bench) -> List<Figure> {
+  var width = Figure { label: "Waist" }
+  var air = Figure { label: "Air inside" }
+  if bench.film is :joined(sleeve) {
+    air.value = "{(sleeve.shape.volume() / 1000.0).to_fixed(0)} mL"
+    if is_bulging(sleeve, bench.hoops) {
+      width = Figure { label: "Bulge", value: millimeters(2.0 * sleeve.shape.widest_radius()) }
+    } else {
+      width.value = millimeters(2.0 * sleeve.shape.waist().radius)
+    }
+  }
+
+  // The catenoid's limit doesn't apply to a sleeve with air trapped in it.
+  var limit = Figure { label: "Snaps past" }
+  if not bench.is_sealed() { limit.value = millimeters(catenoid.widest_gap(bench.wanted).floor()) }
+  [width, air, limit]
+}
+
+pub fn millimeters(length: F64) -> Text { "{length.to_fixed(0)} mm" }
