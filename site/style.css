@@ -44,7 +44,13 @@ h1 {
 #stage {
   width: 100%;
   height: 100%;
+  cursor: move;
+  touch-action: none;
+  user-select: none;
 }
+
+#stage.on-hoop { cursor: grab }
+#stage.on-hoop.holding { cursor: grabbing }
 
 /* Its height is fixed, so that the stage doesn't change size when the words do. */
 .caption {

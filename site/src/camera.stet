@@ -58,6 +58,19 @@ pub fn Lens.project(self, place: Vector) -> Point {
     + Point { x: offset.dot(@right), y: -offset.dot(@up) } * (@scale * eye_distance / @depth(place))
 }
 
+// The place on the hoops' axis that's straight above or below a point. One that's far outside the
+// view counts as nearer, since it might be past where the axis vanishes.
+pub fn Lens.x_under(self, point: Point) -> F64 {
+  slope = ((point.x - @center.x) / (@scale * eye_distance)).clamp(-0.5, 0.5)
+  across_ray = @right - @forward * slope
+  @eye.dot(across_ray) / across_ray.x
+}
+
+test "a point on the screen leads back to its place on the axis" {
+  lens = Camera { width: 900.0, height: 600.0, yaw: each(-0.85, 0.0, 0.5) }.lens()
+  expect lens.x_under(lens.project(Vector { x: -70.0 })).is_near(-70.0, 1e-9)
+}
+
 test "from the front, right is right, up is up, and nearer things are larger" {
   lens = Camera { width: 460.0, height: 600.0, yaw: 0.0, pitch: 0.0 }.lens()
   expect lens.project(Vector { x: 10.0, y: 11.0 }) == Point { x: 250.0, y: 260.0 }

@@ -6,7 +6,7 @@ import ./camera { Camera, Lens, Point }
 import ./catenoid
 import ./engine
 import ./hoops { Side }
-import ./stand { Stand, is_in_front, knob_radius, on_rail, wire_width }
+import ./stand { Stand, is_in_front, on_rail, wire_width }
 
 const backdrop = "#07080d"
 const limit_color = "#ff8f7a"
@@ -100,7 +100,7 @@ fn draw_limit(pen: CanvasRenderingContext2D, bench: Bench, lens: Lens) {
 fn draw_stand(pen: CanvasRenderingContext2D, stand: Stand, scale: F64) {
   draw_brass(pen, [stand.post_top, stand.knob], wire_width * scale)
   draw_brass(pen, stand.wire, wire_width * scale)
-  draw_knob(pen, stand.knob, max(knob_radius * scale, 11.0))
+  draw_knob(pen, stand.knob, stand.knob_radius)
 }
 
 // Narrower and lighter strokes, each a little higher, make a line look like round wire.

@@ -1,6 +1,7 @@
 // The canvas, and the loop that runs and draws each frame.
 import browser
 import ./camera { Camera }
+import ./hand
 import ./lab
 import ./scene
 
@@ -9,6 +10,13 @@ pub view Stage() {
     id="stage"
     role="img"
     aria-label="Two hoops and their soap film"
+    class.on-hoop={hand.target is some(:hoop(_))}
+    class.holding={hand.is_holding}
+    on.pointerdown={hand.press(event)}
+    on.pointermove={hand.move(event)}
+    on.pointerup={hand.release(event)}
+    on.pointercancel={hand.release(event)}
+    on.pointerleave={hand.leave()}
     on.mount={await animate(element)}
   ></canvas>
 }
@@ -22,10 +30,10 @@ fn animate(canvas: HTMLCanvasElement) {
     lab.advance((now - last_frame) / 1000.0)
     last_frame = now
 
-    camera = Camera { width: F64(canvas.client_width), height: F64(canvas.client_height) }
+    hand.survey(F64(canvas.client_width), F64(canvas.client_height))
     density = min(window.device_pixel_ratio, 2.0)
-    resize(canvas, camera.at_density(density))
-    scene.draw(pen, sheet, lab.bench, camera, density)
+    resize(canvas, hand.camera.at_density(density))
+    scene.draw(pen, sheet, lab.bench, hand.camera, density)
   }
 }
 

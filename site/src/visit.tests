@@ -31,6 +31,11 @@ pub fn on_stage(tab: BrowserTab, x: F64, y: F64, z: F64 = 0.0) -> (F64, F64) {
   (box.width / 2.0 + scale * across, box.height / 2.0 - scale * (0.9902 * above - 0.1395 * nearer))
 }
 
+pub fn point_at(tab: BrowserTab, x: F64, y: F64, z: F64 = 0.0) {
+  (left, top) = on_stage(tab, x, y, z: z)
+  tab.point_at(stage, left, top)
+}
+
 pub fn is_drawn(tab: BrowserTab, x: F64, y: F64, z: F64 = 0.0) -> Bool {
   (left, top) = on_stage(tab, x, y, z: z)
   tab.color_at(stage, left, top) != TestColor { r: 7, g: 8, b: 13, a: 255 }
