@@ -49,6 +49,8 @@ h1 {
   user-select: none;
 }
 
+#stage.on-film.finger-wet { cursor: url(./wet-finger.svg) 14 14, pointer }
+#stage.on-film.finger-dry { cursor: pointer }
 #stage.on-hoop { cursor: grab }
 #stage.on-hoop.holding { cursor: grabbing }
 

@@ -1,5 +1,6 @@
 import icons { Icon }
 import site
+import ./hand
 import ./lab
 import ./panel { Panel }
 import ./stage { Stage }
@@ -12,6 +13,7 @@ view Page() {
     <section class="theater">
       <header>
         <h1>"Film Between Two Hoops"</h1>
+        <FingerChoice/>
         <button class="primary" on.click={lab.dip()}>
           <Icon name={icons.bubbles}/>"Dip again"
         </button>
@@ -21,6 +23,17 @@ view Page() {
     </section>
     <Panel/>
   </main>
+}
+
+view FingerChoice() {
+  <div class="segmented" role="group" aria-label="Finger">
+    <button aria-pressed={hand.finger == :wet} on.click={hand.choose(:wet)}>
+      <Icon name={icons.droplet}/>"Wet finger"
+    </button>
+    <button aria-pressed={hand.finger == :dry} on.click={hand.choose(:dry)}>
+      <Icon name={icons.pointer}/>"Dry finger"
+    </button>
+  </div>
 }
 
 view Caption() {

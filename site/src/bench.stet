@@ -3,6 +3,7 @@
 import ./catenoid
 import ./engine
 import ./film { Film, Piece }
+import ./grid { Place }
 import ./hoops { Hoops, Side, least_gap }
 import ./sleeve { Sleeve, closed_radius }
 import ./tension
@@ -12,6 +13,9 @@ const opening = 0.88
 
 // A puff multiplies the trapped air by this, and a sip undoes a puff.
 const puff = 1.2
+
+// The nanometers that a wet finger adds where it first touches.
+const first_drop = 320.0
 
 pub type Event = dipped | rejoined | snapped | burst | popped(Piece) | drained(Piece)
 pub type Breath = puff | sip
@@ -54,6 +58,14 @@ pub fn Bench.pump(edit self, breath: Breath) {
       :sip => sleeve.air() / puff
     }
   }
+}
+
+// A wet finger comes down at `to`, or slides there from `from`.
+pub fn Bench.stir(edit self, piece: Piece, from: Place?, to: Place) {
+  claim every other: Piece { @film.has(other) == (old @film).has(other) }
+
+  edit liquid = @film.liquid_of(piece) else return
+  if from is some(start) { liquid.stir(start, to) } else { liquid.wet(to, first_drop) }
 }
 
 pub fn Bench.pop(edit self, piece: Piece) {

@@ -1,7 +1,8 @@
 // The heavy work of each frame, which the page runs as Wasm.
-import ./camera { Camera }
+import ./camera { Camera, Point }
 import ./film { Film }
 import ./liquid { Liquid }
+import ./mesh { Mesh, Spot }
 import ./picture { Picture }
 
 export fn flowed(take liquid: Liquid, area: F64, seconds: F64) -> Liquid {
@@ -10,3 +11,7 @@ export fn flowed(take liquid: Liquid, area: F64, seconds: F64) -> Liquid {
 }
 
 export fn picture_of(film: Film, camera: Camera) -> Picture? { Picture.of(film, camera) }
+
+export fn nearest_spot(film: Film, camera: Camera, point: Point) -> Spot? {
+  Mesh.of(film, camera).spots_at(film, point).first()
+}

@@ -1,44 +1,61 @@
 // What each pointer on the stage is doing.
 import ./camera { Camera, Point }
+import ./engine
 import ./hoops { Side }
 import ./lab
+import ./mesh { Spot }
 import ./stand
 
 // Dragging the backdrop by one pixel turns the view by this many radians.
 const turn_rate = 0.004
 
+pub type Finger = wet | dry
+
 // A pointer keeps hold of what it first pressed, wherever it goes after that.
-pub type Target = hoop(Side) | backdrop
+pub type Target = hoop(Side) | film(Spot) | backdrop
 data Grip { target: Target, point: Point }
 
 pub var camera = Camera { width: 1.0, height: 1.0 }
+pub var finger = Finger.wet
 var grips = Map<Int, Grip>()
 var pointer: Point? = none
 
 // The gap that the hands have pulled to, before it's rounded or stopped by the ends of the rail.
 var pulled_gap = 0.0
 
+pub var pointed_at: Target? = none
+
 // What's being held, or else what the pointer is over.
-pub var target: Target? = none
+pub live target = @grips.values().first()?.target else @pointed_at
 pub live is_holding = not @grips.is_empty()
 
 // The bench moves under a pointer that's at rest, so this is called for every frame.
 pub fn survey(width: F64, height: F64) {
   @camera = Camera { ..@camera, width, height }
-  @target = @grips.values().first()?.target else @pointer.map(point => target_at(point))
+  @pointed_at = @pointer.map(point => target_at(point))
 }
 
 fn target_at(point: Point) -> Target {
   if stand.hoop_at(lab.bench.hoops, @camera.lens(), point) is some(side) { return :hoop(side) }
-  :backdrop
+  if spot_at(point) is some(spot) { :film(spot) } else { :backdrop }
 }
+
+fn spot_at(point: Point) -> Spot? { engine.nearest_spot(lab.bench.film, @camera, point) }
+
+pub fn choose(chosen: Finger) { @finger = chosen }
 
 pub fn press(event: PointerEvent) {
   if event.button != 0 { return }
   point = Point { x: event.x, y: event.y }
   @pointer = point
-  @grips[event.id] = Grip { target: target_at(point), point }
-  @pulled_gap = lab.bench.wanted.gap
+  pressed = target_at(point)
+  @grips[event.id] = Grip { target: pressed, point }
+  match pressed {
+    :hoop(_) => @pulled_gap = lab.bench.wanted.gap
+    :film(spot) if @finger == :dry => lab.pop(spot.piece)
+    :film(spot) => lab.stir(spot.piece, none, spot.place)
+    :backdrop => {}
+  }
 }
 
 pub fn move(event: PointerEvent) {
@@ -48,6 +65,7 @@ pub fn move(event: PointerEvent) {
   motion = point - grip.point
   match grip.target {
     :hoop(side) => pull(side, @camera.lens().x_under(point) - @camera.lens().x_under(grip.point))
+    :film(_) => if @finger == :wet { stir(grip.point, point) }
     :backdrop => @camera.turn(-turn_rate * motion.x, turn_rate * motion.y)
   }
 
@@ -62,4 +80,12 @@ fn pull(side: Side, slide: F64) {
   hands = @grips.count((_, grip) => grip.target is :hoop(_))
   @pulled_gap += 2.0 * side.sign * slide / F64(hands)
   lab.set_gap(@pulled_gap.round())
+}
+
+fn stir(from: Point, to: Point) {
+  (some(start), some(end)) = (spot_at(from), spot_at(to)) else return
+
+  // A finger that slips off one layer onto another hasn't touched the film between the two.
+  is_one_stroke = start.piece == end.piece and start.is_outside == end.is_outside
+  if is_one_stroke { lab.stir(end.piece, start.place, end.place) }
 }

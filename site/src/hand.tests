@@ -1,5 +1,5 @@
-import test_tabs { wait }
-import ./visit { is_drawn, on_stage, open_bench, point_at, stage, states }
+import test_tabs { BrowserTab, wait }
+import ./visit { headline, is_drawn, on_stage, open_bench, point_at, stage, states }
 
 with test_tabs
 
@@ -56,4 +56,47 @@ test "dragging the backdrop turns the view, and leaves the hoops alone" {
   tab.pointer_up()
   wait(100ms)
   expect not is_drawn(tab, 40.0, 0.0) and tab.value("Gap") == "58"
+}
+
+fn poke(tab: BrowserTab, x: F64, y: F64) {
+  point_at(tab, x, y)
+  tab.pointer_down()
+  tab.pointer_up()
+}
+
+test "a wet finger changes the colors and pops nothing, and a dry one pops the sleeve" {
+  (stirred, untouched) = (open_bench(settling: 0s), open_bench())
+  (left, top) = on_stage(stirred, 0.0, 10.0)
+  point_at(stirred, 0.0, -15.0)
+  stirred.pointer_down()
+  point_at(stirred, 0.0, 15.0)
+  stirred.pointer_up()
+  wait(300ms)
+  (seen, usual) = (stirred.color_at(stage, left, top), untouched.color_at(stage, left, top))
+  expect (seen.r - usual.r).abs() + (seen.g - usual.g).abs() + (seen.b - usual.b).abs() > 40
+  expect states(stirred) == "joined joined"
+
+  stirred.click("Dry finger")
+  poke(stirred, 0.0, 0.0)
+  expect headline(stirred) == "Pop goes the sleeve." and states(stirred) == "bare bare"
+  wait(2s)
+  for x in [-29.0, 0.0, 29.0] { expect not is_drawn(stirred, x, 0.0) }
+}
+
+test "a dry finger pops one skin at a time, and can still hold a hoop or miss" {
+  tab = open_bench()
+  tab.click("Dry finger")
+  poke(tab, 29.0, 50.0)
+  poke(tab, 0.0, 70.0)
+  point_at(tab, 0.0, 0.0)
+  tab.right_click(stage)
+  expect states(tab) == "joined joined"
+
+  tab.type("Gap", "100")
+  wait(2s)
+  poke(tab, 50.0, 0.0)
+  poke(tab, 50.0, 0.0)
+  expect headline(tab) == "Pop goes the right skin." and states(tab) == "capped bare"
+  wait(2s)
+  expect is_drawn(tab, -50.0, 0.0) and not is_drawn(tab, 50.0, 0.0)
 }

@@ -25,6 +25,11 @@ const gust_spin = 8.0
 const plumes_a_second = 7.0
 const growing_plumes = 4
 
+// A fingertip's radius in cells, and the nanometers that it leaves for each cell that it crosses.
+const fingertip = 8.0
+const wetness = 6.0
+const strongest_stir = 30.0
+
 // `area` is the film's area when the liquid was last spread over it.
 pub data Liquid { layout: Layout, thickness: Grid, current: Current, area: F64, age: F64 = 0.0 }
 
@@ -69,6 +74,26 @@ pub fn Liquid.flow(edit self, area: F64, seconds: F64) {
   @age += seconds
   @current.advance(@thickness, @layout, seconds)
   @thickness = @current.carry(@thickness, seconds)
+}
+
+// A wet finger leaves a drop, which is this much thicker at its middle than the film was.
+pub fn Liquid.wet(edit self, place: Place, drop: F64) {
+  @thickness.dab(place, fingertip, (value, weight) => min(value + drop * weight, thickest))
+}
+
+// A moving finger drags the film with it, between two eddies that turn opposite ways.
+pub fn Liquid.stir(edit self, from: Place, to: Place) {
+  stroke = @layout.way_between(from, to)
+  length = stroke.length()
+  steps = (length / fingertip).ceil().to_int_clamped()
+  for step in 1..=steps {
+    place = from + stroke * (F64(step) / F64(steps))
+    aside = Place { column: -stroke.row, row: stroke.column } * (0.8 * fingertip / length)
+    spin = min(6.0 + 5.0 * length, strongest_stir)
+    @current.twist(place + aside, 1.2 * fingertip, spin)
+    @current.twist(place - aside, 1.2 * fingertip, -spin)
+    @wet(place, wetness * length / F64(steps))
+  }
 }
 
 // A real film is never still. The wire sucks thin patches into it, which float up as plumes, and

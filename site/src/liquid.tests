@@ -67,3 +67,24 @@ test "a thin patch floats up, on either side of a sleeve and on a skin" {
   liquid.rest(10)
   expect liquid.height_of_patch() > 0.1
 }
+
+test "a finger drags the film the way that it goes, even across a sleeve's seam" {
+  var liquid = Liquid.filled_by(:tube, 1.0, place => if place.row > 144.0 { 100.0 } else { 900.0 })
+  liquid.stir(Place.of(48, 278), Place.of(48, 14))
+  liquid.rest(3)
+  expect liquid.thickness.at(48, 12) < 250.0 and liquid.thickness.at(5, 12) > 850.0
+  expect liquid.thickness.at(48, 140) > 850.0 and liquid.thickness.at(48, 150) < 150.0
+}
+
+test "no amount of stirring makes a thickness that a film can't have" (strokes: [(u8, u8); 6]) {
+  var liquid = even(:ball)
+  var from = Place {}
+  for (along, turns) in strokes {
+    to = Layout.ball.place(F64(along) / 255.0, Bearing(F64(turns) / 255.0))
+    liquid.wet(to, 2000.0)
+    liquid.stir(from, to)
+    liquid.rest(2)
+    from = to
+    expect liquid.thickness.cells.all(cell => 5.0 <= cell <= 1600.0)
+  }
+}

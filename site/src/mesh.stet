@@ -82,7 +82,7 @@ fn Triangle.sight_at(self, point: Point) -> Sight? {
 }
 
 // A spot on the film, with the two numbers that set its color.
-pub data Spot { piece: Piece, place: Place, thickness: F64, facing: F64 }
+pub data Spot { piece: Piece, place: Place, is_outside: Bool, thickness: F64, facing: F64 }
 
 // Every layer of film behind a point on the screen, with the nearest first.
 pub fn Mesh.spots_at(self, film: Film, point: Point) -> List<Spot> {
@@ -95,6 +95,7 @@ pub fn Mesh.spots_at(self, film: Film, point: Point) -> List<Spot> {
       spots.push(Spot {
         piece: tile.piece,
         place: sight.place,
+        is_outside: sight.facing > 0.0,
         thickness,
         facing: sight.facing.abs(),
       })

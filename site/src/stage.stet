@@ -8,9 +8,11 @@ import ./scene
 pub view Stage() {
   <canvas
     id="stage"
+    class="finger-{hand.finger.name}"
     role="img"
     aria-label="Two hoops and their soap film"
     class.on-hoop={hand.target is some(:hoop(_))}
+    class.on-film={hand.target is some(:film(_))}
     class.holding={hand.is_holding}
     on.pointerdown={hand.press(event)}
     on.pointermove={hand.move(event)}

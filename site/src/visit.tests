@@ -4,12 +4,12 @@ import test_tabs { BrowserTab, TestColor, css, open_blank_tab, wait }
 pub const stage = css("#stage")
 
 // A small window and few frames keep the tests quick. By the end, the hoops have opened to 58 mm.
-pub fn open_bench() -> BrowserTab {
+pub fn open_bench(settling: Duration = 2s) -> BrowserTab {
   tab = open_blank_tab()
   tab.resize(1000, 560)
   tab.set_frame_rate(20)
   tab.visit("/")
-  wait(2s)
+  wait(settling)
   tab
 }
 

@@ -34,7 +34,7 @@ fn about_open(bench: Bench) -> (Text, Text) {
   } else if bench.latest == :rejoined and bench.hoops.are_touching() {
     ("The skins have joined up.", "Draw the hoops apart again.")
   } else {
-    ("Draw the hoops apart.", "Drag either one by its wire or its knob.")
+    ("Draw the hoops apart.", "Drag a knob or a wire. A wet finger stirs the film, and a dry one pops it.")
   }
 }
 
