@@ -6,6 +6,7 @@ import ./film { Film, Piece }
 import ./grid { Place }
 import ./hoops { Hoops, Side, least_gap }
 import ./sleeve { Sleeve, closed_radius }
+import ./spray { Droplet }
 import ./tension
 
 // After a dip, the hoops open to this share of the widest gap that they could span.
@@ -25,6 +26,7 @@ pub type Bench {
   pub readonly hoops: Hoops,
   pub readonly wanted: Hoops,
   pub readonly film: Film,
+  pub readonly droplets: List<Droplet> = [],
   pub readonly latest: Event = :dipped,
 }
   claim @film.hangs_on(@hoops)
@@ -68,16 +70,17 @@ pub fn Bench.stir(edit self, piece: Piece, from: Place?, to: Place) {
   if from is some(start) { liquid.stir(start, to) } else { liquid.wet(to, first_drop) }
 }
 
-pub fn Bench.pop(edit self, piece: Piece) {
+pub fn Bench.pop(edit self, piece: Piece, at: Place = Place {}) {
   // All of that piece goes, and nothing else does.
   claim every other: Piece {
     @film.has(other) == (other != piece and (old @film).has(other))
   }
 
-  if @film.has(piece) { @lose(piece, :popped(piece)) }
+  if @film.has(piece) { @lose(piece, :popped(piece), at: at) }
 }
 
-fn Bench.lose(edit self, piece: Piece, cause: Event) {
+fn Bench.lose(edit self, piece: Piece, cause: Event, at: Place = Place {}) {
+  @droplets += spray.burst(@film, piece, at)
   @film.remove(piece)
   @latest = cause
 }
@@ -85,6 +88,7 @@ fn Bench.lose(edit self, piece: Piece, cause: Event) {
 pub fn Bench.advance(edit self, seconds: F64) {
   @move(seconds)
   for piece in Piece.all { @flow(piece, seconds) }
+  spray.fall(edit @droplets, seconds)
 }
 
 fn Bench.flow(edit self, piece: Piece, seconds: F64) {

@@ -78,6 +78,16 @@ test "two skins that touch become a sleeve, but one alone doesn't" {
   expect bench.states() == (:bare, :capped)
 }
 
+test "a popped skin turns into mist where it was, which soon clears" {
+  var bench = opened()
+  bench.slide_to(90.0)
+  bench.pop(:right_skin)
+  expect bench.droplets.size > 500
+  expect bench.droplets.all(droplet => droplet.position.x.is_near(45.0, 0.1))
+  for _ in 0..30 { bench.advance(0.05) }
+  expect bench.droplets.is_empty()
+}
+
 test "popping what isn't there changes nothing" {
   var bench = opened()
   bench.pop(:bubble)

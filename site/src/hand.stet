@@ -27,6 +27,7 @@ pub var pointed_at: Target? = none
 
 // What's being held, or else what the pointer is over.
 pub live target = @grips.values().first()?.target else @pointed_at
+pub live hoop: Side? = if @target is some(:hoop(side)) { side } else { none }
 pub live is_holding = not @grips.is_empty()
 
 // The bench moves under a pointer that's at rest, so this is called for every frame.
@@ -52,7 +53,7 @@ pub fn press(event: PointerEvent) {
   @grips[event.id] = Grip { target: pressed, point }
   match pressed {
     :hoop(_) => @pulled_gap = lab.bench.wanted.gap
-    :film(spot) if @finger == :dry => lab.pop(spot.piece)
+    :film(spot) if @finger == :dry => lab.pop(spot.piece, spot.place)
     :film(spot) => lab.stir(spot.piece, none, spot.place)
     :backdrop => {}
   }

@@ -17,4 +17,4 @@ pub fn set_radius(side: Side, radius: F64) { @bench.aim(@bench.wanted.with_radiu
 pub fn set_lids(are_on: Bool) { @bench.set_lids(are_on) }
 pub fn pump(breath: Breath) { @bench.pump(breath) }
 pub fn stir(piece: Piece, from: Place?, to: Place) { @bench.stir(piece, from, to) }
-pub fn pop(piece: Piece) { @bench.pop(piece) }
+pub fn pop(piece: Piece, at: Place) { @bench.pop(piece, at: at) }

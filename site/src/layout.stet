@@ -53,7 +53,11 @@ pub fn Layout.bearing(self, place: Place) -> Bearing {
 // The shortest way from one place to another, which on a tube may cross the seam.
 pub fn Layout.way_between(self, from: Place, to: Place) -> Place {
   (way, turn) = (to - from, F64(@rows))
-  if self == :disc { way } else { Place { ..way, row: way.row - turn * (way.row / turn).round() } }
+  if self == :disc {
+    way
+  } else {
+    Place { ..way, row: way.row - turn * (way.row / turn).round() }
+  }
 }
 
 // How high a row is, from -1 at the bottom of the film to 1 at its top.

@@ -4,6 +4,7 @@ import ./current { Current }
 import ./grid { Grid, Place }
 import ./layout { Bearing, Layout }
 import ./optics { thickest }
+import ./scatter { scatter }
 
 // Two layers of soap, with nothing left between them.
 const thinnest = 5.0
@@ -129,12 +130,6 @@ fn Liquid.feed_plume(edit self, number: Int, seconds: F64) {
     Bearing(0.27 + 0.46 * turns),
   )
   @thickness.dab(place, 4.0 + 4.0 * size, (value, weight) => value * (1.0 - weight * seconds))
-}
-
-// Multiples of an irrational number fall all over 0 to 1, with no pattern that the eye can find.
-fn scatter(number: Int) -> (F64, F64, F64) {
-  n = F64(number)
-  ((n * 0.819173).floor_mod(1.0), (n * 0.671044).floor_mod(1.0), (n * 0.549700).floor_mod(1.0))
 }
 
 // Thins the whole film to the share that's `kept`, and lets it settle toward the bottom.

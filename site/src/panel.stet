@@ -24,7 +24,14 @@ view HoopControls() {
     <div class="slider">
       <label for="gap">"Gap"</label>
       <span class="amount">{millimeters(@gap)}</span>
-      <input id="gap" type="range" min={least_gap} max={most_gap} value={@gap} on.input={lab.set_gap(value)}/>
+      <input
+        id="gap"
+        type="range"
+        min={least_gap}
+        max={most_gap}
+        value={@gap}
+        on.input={lab.set_gap(value)}
+      />
     </div>
     for side in Side.all { <SizeSlider side={side}/> }
   </section>
@@ -38,7 +45,14 @@ view SizeSlider(side: Side) {
     <label for="size-{side.name}">"{side.label} hoop"</label>
     <span class="state state-{@state.name}">{@state.name}</span>
     <span class="amount">{millimeters(@diameter)}</span>
-    <input id="size-{side.name}" type="range" min={2.0 * least_radius} max={2.0 * most_radius} value={@diameter} on.input={lab.set_radius(side, value / 2.0)}/>
+    <input
+      id="size-{side.name}"
+      type="range"
+      min={2.0 * least_radius}
+      max={2.0 * most_radius}
+      value={@diameter}
+      on.input={lab.set_radius(side, value / 2.0)}
+    />
   </div>
 }
 
@@ -47,12 +61,22 @@ view AirControls() {
 
   <section>
     <label>
-      <input type="checkbox" role="switch" disabled={not @has_sleeve} checked={lab.bench.is_sealed()} on.change={lab.set_lids(checked)}/>
+      <input
+        type="checkbox"
+        role="switch"
+        disabled={not @has_sleeve}
+        checked={lab.bench.is_sealed()}
+        on.change={lab.set_lids(checked)}
+      />
       "Trap the air"
     </label>
     <div class="pair">
-      <button disabled={not @has_sleeve} on.click={lab.pump(:puff)}><Icon name={icons.expand}/>"Puff in"</button>
-      <button disabled={not @has_sleeve} on.click={lab.pump(:sip)}><Icon name={icons.shrink}/>"Sip out"</button>
+      <button disabled={not @has_sleeve} on.click={lab.pump(:puff)}>
+        <Icon name={icons.expand}/>"Puff in"
+      </button>
+      <button disabled={not @has_sleeve} on.click={lab.pump(:sip)}>
+        <Icon name={icons.shrink}/>"Sip out"
+      </button>
     </div>
   </section>
 }

@@ -11,7 +11,7 @@ pub view Stage() {
     class="finger-{hand.finger.name}"
     role="img"
     aria-label="Two hoops and their soap film"
-    class.on-hoop={hand.target is some(:hoop(_))}
+    class.on-hoop={hand.hoop is not none}
     class.on-film={hand.target is some(:film(_))}
     class.holding={hand.is_holding}
     on.pointerdown={hand.press(event)}
@@ -35,7 +35,9 @@ fn animate(canvas: HTMLCanvasElement) {
     hand.survey(F64(canvas.client_width), F64(canvas.client_height))
     density = min(window.device_pixel_ratio, 2.0)
     resize(canvas, hand.camera.at_density(density))
-    scene.draw(pen, sheet, lab.bench, hand.camera, density)
+    pen.set_transform(density, 0, 0, density, 0, 0)
+    shot = scene.Shot { camera: hand.camera, lit: hand.hoop, film_density: density }
+    scene.draw(pen, sheet, lab.bench, shot)
   }
 }
 

@@ -42,8 +42,12 @@ pub fn hoop_at(hoops: Hoops, lens: Lens, point: Point) -> Side? {
 }
 
 fn Stand.distance_to(self, point: Point) -> F64 {
-  var least = min((point - @knob).length() - @knob_radius, distance_to_line(point, @post_top, @knob))
-  for i in 1..@wire.size { least = min(least, distance_to_line(point, @wire[i - 1], @wire[i])) }
+  var least =
+    min((point - @knob).length() - @knob_radius, distance_to_line(point, @post_top, @knob))
+  for i in 1..@wire.size {
+    least = min(least, distance_to_line(point, @wire[i - 1], @wire[i]))
+  }
+
   least
 }
 

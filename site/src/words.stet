@@ -28,13 +28,16 @@ pub fn caption(bench: Bench) -> (Text, Text) {
 fn about_open(bench: Bench) -> (Text, Text) {
   stretch = bench.hoops.gap / catenoid.widest_gap(bench.hoops)
   if stretch > 1.0 {
-    ("Too far!", "Nothing can hold the waist open now.")
+    ("Too far!", "No open sleeve can span this gap.")
   } else if stretch > brink {
     ("The waist is shivering.", "Past the red marks, it will close.")
   } else if bench.latest == :rejoined and bench.hoops.are_touching() {
     ("The skins have joined up.", "Draw the hoops apart again.")
   } else {
-    ("Draw the hoops apart.", "Drag a knob or a wire. A wet finger stirs the film, and a dry one pops it.")
+    (
+      "Draw the hoops apart.",
+      "Drag a knob or a wire. A wet finger stirs the film, and a dry one pops it.",
+    )
   }
 }
 
@@ -75,7 +78,10 @@ pub fn figures(bench: Bench) -> List<Figure> {
 
   // The catenoid's limit doesn't apply to a sleeve with air trapped in it.
   var limit = Figure { label: "Snaps past" }
-  if not bench.is_sealed() { limit.value = millimeters(catenoid.widest_gap(bench.wanted).floor()) }
+  if not bench.is_sealed() {
+    limit.value = millimeters(catenoid.widest_gap(bench.wanted).floor())
+  }
+
   [width, air, limit]
 }
 
