@@ -35,11 +35,14 @@ main {
 }
 
 h1 {
-  margin-inline-end: auto;
+  margin: 0 auto 0 0;
   color: var(--cream);
   font-size: 1.6rem;
   font-weight: 400;
 }
+
+.playback { display: flex; gap: 0.15rem }
+.playback [aria-pressed="true"] { background: #3a3020; color: #ffd98a }
 
 #stage {
   width: 100%;

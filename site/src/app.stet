@@ -1,5 +1,6 @@
 import icons { Icon }
 import site
+import widgets/tooltips
 import ./hand
 import ./lab
 import ./panel { Panel }
@@ -13,6 +14,7 @@ view Page() {
     <section class="theater">
       <header>
         <h1>"Film Between Two Hoops"</h1>
+        <Playback/>
         <FingerChoice/>
         <button class="primary" on.click={lab.dip()}>
           <Icon name={icons.bubbles}/>"Dip again"
@@ -22,7 +24,31 @@ view Page() {
       <Caption/>
     </section>
     <Panel/>
+    <tooltips.Tooltips/>
   </main>
+}
+
+view Playback() {
+  <div class="playback">
+    <Toggle label="Pause" is_on={lab.is_paused} on.toggle={lab.toggle_pause()}>
+      <Icon name={icons.pause}/>
+    </Toggle>
+    <Toggle label="Slow motion" is_on={lab.is_slow} on.toggle={lab.toggle_slow_motion()}>
+      <Icon name={icons.snail}/>
+    </Toggle>
+  </div>
+}
+
+view Toggle(label: Str, is_on: Bool, on.toggle, children: view()) {
+  <button
+    class="ghost icon"
+    aria-label={label}
+    data-tip={label}
+    aria-pressed={is_on}
+    on.click={on.toggle()}
+  >
+    children()
+  </button>
 }
 
 view FingerChoice() {

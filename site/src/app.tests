@@ -1,4 +1,4 @@
-import test_tabs { css, wait }
+import test_tabs { css, open_blank_tab, wait }
 import ./visit { figure, headline, is_drawn, open_bench, states }
 
 with test_tabs
@@ -81,4 +81,37 @@ test "a puff adds a fifth, a sip takes it back, and opening the lids lets it go"
   tab.click("Trap the air")
   wait(3s)
   expect figure(tab, "Air inside").is_near(328.0, 2.0)
+}
+
+test "a pause freezes a collapse, and trapping the air then saves the sleeve" {
+  tab = open_bench()
+  tab.type("Gap", "75")
+  wait(300ms)
+  tab.click("Pause")
+  waist = figure(tab, "Waist")
+  wait(2s)
+  expect headline(tab) == "Too far!" and figure(tab, "Waist") == waist
+
+  tab.click("Trap the air")
+  wait(2s)
+  expect tab.attribute("Pause", "aria-pressed") == "false" and states(tab) == "joined joined"
+}
+
+test "slow motion draws a collapse out" {
+  tab = open_bench()
+  tab.click("Slow motion")
+  tab.type("Gap", "100")
+  wait(1500ms)
+  expect headline(tab) == "Too far!"
+  wait(2s)
+  expect states(tab) == "capped capped"
+}
+
+test "with reduced motion, the page opens paused on a finished sleeve" {
+  tab = open_blank_tab()
+  tab.set_reduced_motion(true)
+  tab.visit("/")
+  wait(200ms)
+  expect tab.attribute("Pause", "aria-pressed") == "true"
+  expect figure(tab, "Waist").is_near(77.2, 2.0) and is_drawn(tab, -20.0, 0.0)
 }

@@ -99,7 +99,7 @@ fn Bench.flow(edit self, piece: Piece, seconds: F64) {
 }
 
 // Moves the hoops and the film's shape on by `seconds`.
-fn Bench.move(edit self, seconds: F64) {
+pub fn Bench.move(edit self, seconds: F64) {
   ticks = (seconds / tension.longest_tick).ceil().to_int() else panic("the time isn't a number")
   for _ in 0..ticks { @tick(seconds / F64(ticks)) }
 }

@@ -3,18 +3,40 @@ import ./bench { Bench, Breath }
 import ./film { Piece }
 import ./grid { Place }
 import ./hoops { Hoops, Side }
-
-// A hidden tab gets no frames, so a long wait counts as a short one.
-const longest_frame = 0.05
+import ./pace
 
 pub var bench = Bench.dipped(Hoops {})
+pub var is_paused = false
+pub var is_slow = false
 
-pub fn advance(seconds: F64) { @bench.advance(min(seconds, longest_frame)) }
+// Someone who has asked for less motion gets a still picture of the open sleeve, until they act.
+task start_still {
+  if not Window.matches_media("(prefers-reduced-motion: reduce)") { return }
+  @bench.move(1.5)
+  @is_paused = true
+}
 
-pub fn dip() { @bench = Bench.dipped(@bench.wanted) }
-pub fn set_gap(gap: F64) { @bench.aim(@bench.wanted.with_gap(gap)) }
-pub fn set_radius(side: Side, radius: F64) { @bench.aim(@bench.wanted.with_radius(side, radius)) }
-pub fn set_lids(are_on: Bool) { @bench.set_lids(are_on) }
-pub fn pump(breath: Breath) { @bench.pump(breath) }
-pub fn stir(piece: Piece, from: Place?, to: Place) { @bench.stir(piece, from, to) }
-pub fn pop(piece: Piece, at: Place) { @bench.pop(piece, at: at) }
+pub fn advance(real_seconds: F64) {
+  if not @is_paused { @bench.advance(pace.bench_seconds(real_seconds, @bench.film, @is_slow)) }
+}
+
+pub fn toggle_pause() { @is_paused = not @is_paused }
+pub fn toggle_slow_motion() { @is_slow = not @is_slow }
+
+pub fn dip() { act((edit it) => it = Bench.dipped(it.wanted)) }
+pub fn set_gap(gap: F64) { act((edit it) => it.aim(it.wanted.with_gap(gap))) }
+
+pub fn set_radius(side: Side, radius: F64) {
+  act((edit it) => it.aim(it.wanted.with_radius(side, radius)))
+}
+
+pub fn set_lids(are_on: Bool) { act((edit it) => it.set_lids(are_on)) }
+pub fn pump(breath: Breath) { act((edit it) => it.pump(breath)) }
+pub fn stir(piece: Piece, from: Place?, to: Place) { act((edit it) => it.stir(piece, from, to)) }
+pub fn pop(piece: Piece, at: Place) { act((edit it) => it.pop(piece, at: at)) }
+
+// Whatever is done to the bench ends a pause, or it would seem to have done nothing.
+fn act(change: fn(edit Bench)) {
+  change(edit @bench)
+  @is_paused = false
+}

@@ -1,0 +1,30 @@
+// How fast the bench's time runs. A collapse is over in a blink, so time lingers on it.
+import ./film { Film }
+
+// A hidden tab gets no frames, so a long wait counts as a short one.
+const longest_frame = 0.05
+
+const slow_motion = 0.25
+const lingering = 0.14
+
+// Time slows when the waist is losing more than this share of its width in a second.
+const brisk_closing = 1.4
+
+// The seconds that pass on the bench in a frame that took `real_seconds`.
+pub fn bench_seconds(real_seconds: F64, film: Film, is_slow: Bool) -> F64 {
+  rate = if is_slow { min(suspense(film) / 2.0, slow_motion) } else { suspense(film) }
+  real_seconds.clamp(0.0, longest_frame) * rate
+}
+
+fn suspense(film: Film) -> F64 {
+  rate = match film {
+    :joined(sleeve) => {
+      waist = sleeve.shape.waist()
+      brisk_closing / max(-waist.speed / waist.radius, brisk_closing)
+    }
+    // The bubble's age is the time since the snap.
+    :apart(remains) => if remains.bubble is some(bubble) { 2.5 * bubble.age } else { 1.0 }
+  }
+
+  rate.clamp(lingering, 1.0)
+}
