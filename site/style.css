@@ -139,6 +139,43 @@ aside section + section { border-top: 1px solid var(--line) }
   gap: 0.5rem;
 }
 
+/* The charts */
+
+aside h2 {
+  margin: 0;
+  color: var(--cream);
+  font: italic 400 1.05rem var(--font-heading);
+  letter-spacing: 0;
+}
+
+.color-chart {
+  display: grid;
+  grid-template-columns: 1.4rem minmax(0, 1fr);
+  gap: 0.2rem 0.35rem;
+  color: var(--quiet);
+  font-size: 0.7rem;
+  line-height: 1;
+}
+
+.angles { display: grid; align-content: space-between; text-align: end }
+.thicknesses { display: grid; grid-column: 2; grid-template-columns: 1fr auto 1fr }
+.thicknesses :last-child { text-align: end }
+.colors { position: relative }
+.colors canvas { display: block; width: 100%; height: 4.75rem; border-radius: 3px }
+
+.ring {
+  position: absolute;
+  width: 14px;
+  height: 14px;
+  border: 2px solid white;
+  border-radius: 50%;
+  box-shadow: 0 0 0 1.5px black;
+  translate: -50% -50%;
+}
+
+.reading { color: var(--quiet); font-size: 0.85rem; font-variant-numeric: tabular-nums }
+.reading strong { color: var(--cream) }
+
 @media (max-width: 56rem) {
   main {
     display: block;

@@ -84,6 +84,8 @@ fn Triangle.sight_at(self, point: Point) -> Sight? {
 // A spot on the film, with the two numbers that set its color.
 pub data Spot { piece: Piece, place: Place, is_outside: Bool, thickness: F64, facing: F64 }
 
+pub fn Spot.degrees(self) -> F64 { min(@facing, 1.0).acos().to_degrees() }
+
 // Every layer of film behind a point on the screen, with the nearest first.
 pub fn Mesh.spots_at(self, film: Film, point: Point) -> List<Spot> {
   var spots = List<Spot>()

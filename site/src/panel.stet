@@ -1,5 +1,6 @@
 // The controls and figures beside the stage.
 import icons { Icon }
+import ./color_chart { ColorChart }
 import ./hoops { Side, least_gap, least_radius, most_gap, most_radius }
 import ./lab
 import ./words { millimeters }
@@ -8,6 +9,7 @@ pub view Panel() {
   <aside aria-label="Controls">
     <HoopControls/>
     <AirControls/>
+    <ColorChart/>
   </aside>
 }
 
