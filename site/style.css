@@ -148,6 +148,13 @@ aside h2 {
   letter-spacing: 0;
 }
 
+.waist-chart { width: 100%; overflow: visible }
+.waist-chart text { fill: var(--quiet); font-size: 11px }
+.waist-chart circle { fill: white }
+.axes { fill: none; stroke: #414962 }
+.beyond { fill: #ff6b5e1c }
+.curve { fill: none; stroke: #d9b060; stroke-width: 2 }
+
 .color-chart {
   display: grid;
   grid-template-columns: 1.4rem minmax(0, 1fr);

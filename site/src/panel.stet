@@ -3,12 +3,14 @@ import icons { Icon }
 import ./color_chart { ColorChart }
 import ./hoops { Side, least_gap, least_radius, most_gap, most_radius }
 import ./lab
+import ./waist_chart { WaistChart }
 import ./words { millimeters }
 
 pub view Panel() {
   <aside aria-label="Controls">
     <HoopControls/>
     <AirControls/>
+    <WaistChart/>
     <ColorChart/>
   </aside>
 }

@@ -42,6 +42,11 @@ pub fn Sleeve.new(hoops: Hoops) -> Sleeve {
 // The air inside, counting any that's still being pumped in or out.
 pub fn Sleeve.air(self) -> F64 { @trapped else @shape.volume() }
 
+// This counts the two ends, where a sleeve that bulges or flares is narrowest.
+pub fn Sleeve.narrowest_radius(self) -> F64 {
+  min(@shape.waist().radius, min(@shape.first().radius, @shape.last().radius))
+}
+
 pub fn Sleeve.has_closed(self) -> Bool {
   claim result == any i in 1..segments { @shape.nodes[i].radius <= closed_radius }
 

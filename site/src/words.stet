@@ -72,7 +72,7 @@ pub fn figures(bench: Bench) -> List<Figure> {
     if is_bulging(sleeve, bench.hoops) {
       width = Figure { label: "Bulge", value: millimeters(2.0 * sleeve.shape.widest_radius()) }
     } else {
-      width.value = millimeters(2.0 * sleeve.shape.waist().radius)
+      width.value = millimeters(2.0 * sleeve.narrowest_radius())
     }
   }
 
