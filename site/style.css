@@ -139,6 +139,9 @@ aside section + section { border-top: 1px solid var(--line) }
   gap: 0.5rem;
 }
 
+.help { padding: 0.2rem 1.25rem; border-block: 1px solid var(--line); border-bottom: none }
+.help p { margin-bottom: 0.6rem; color: var(--quiet) }
+
 /* The charts */
 
 aside h2 {

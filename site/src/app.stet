@@ -2,7 +2,9 @@ import icons { Icon }
 import site
 import widgets/tooltips
 import ./hand
+import ./keys
 import ./lab
+import ./noises
 import ./panel { Panel }
 import ./stage { Stage }
 import ./words
@@ -10,7 +12,7 @@ import ./words
 const config = site.Config { base: "./", wasm: ["site/src/engine"] }
 
 view Page() {
-  <main class="dark">
+  <main class="dark" on.keydown={keys.press(event)}>
     <section class="theater">
       <header>
         <h1>"Film Between Two Hoops"</h1>
@@ -35,6 +37,9 @@ view Playback() {
     </Toggle>
     <Toggle label="Slow motion" is_on={lab.is_slow} on.toggle={lab.toggle_slow_motion()}>
       <Icon name={icons.snail}/>
+    </Toggle>
+    <Toggle label="Sound" is_on={noises.is_on} on.toggle={noises.toggle()}>
+      <Icon name={if noises.is_on { icons.volume_2 } else { icons.volume_x }}/>
     </Toggle>
   </div>
 }

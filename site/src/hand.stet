@@ -1,8 +1,10 @@
 // What each pointer on the stage is doing.
 import ./camera { Camera, Point }
 import ./engine
+import ./film { Piece }
 import ./hoops { Side }
 import ./lab
+import ./layout { Bearing }
 import ./mesh { Spot }
 import ./stand
 
@@ -89,4 +91,15 @@ fn stir(from: Point, to: Point) {
   // A finger that slips off one layer onto another hasn't touched the film between the two.
   is_one_stroke = start.piece == end.piece and start.is_outside == end.is_outside
   if is_one_stroke { lab.stir(end.piece, start.place, end.place) }
+}
+
+// The keyboard can't point, so it touches the first piece that there is, with a stroke up its front.
+pub fn touch_anywhere() {
+  piece = Piece.all.first_where(piece => lab.bench.film.has(piece)) else return
+  layout = lab.bench.film.liquid_of(piece)?.layout else return
+  (from, to) = (layout.place(0.4, Bearing(0.36)), layout.place(0.6, Bearing(0.16)))
+  match @finger {
+    :wet => lab.stir(piece, from, to)
+    :dry => lab.pop(piece, from)
+  }
 }

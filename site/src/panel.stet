@@ -2,6 +2,7 @@
 import icons { Icon }
 import ./color_chart { ColorChart }
 import ./hoops { Side, least_gap, least_radius, most_gap, most_radius }
+import ./keys { Help }
 import ./lab
 import ./waist_chart { WaistChart }
 import ./words { millimeters }
@@ -12,6 +13,7 @@ pub view Panel() {
     <AirControls/>
     <WaistChart/>
     <ColorChart/>
+    <Help/>
   </aside>
 }
 

@@ -1,0 +1,38 @@
+// The keyboard's shortcuts, and the help that lists them.
+import widgets/shortcuts { Command }
+import ./hand
+import ./lab
+
+type Action = dip | swap_finger | touch | pause | slow
+
+const commands: List<Command<Action>> = [
+  Command { id: :dip, label: "Dip the hoops", keys: "d" },
+  Command { id: :swap_finger, label: "Wet or dry your finger", keys: "f" },
+  Command { id: :touch, label: "Touch the film", keys: "t" },
+  Command { id: :pause, label: "Pause or go on", keys: "p" },
+  Command { id: :slow, label: "Slow down or speed up", keys: "s" },
+]
+
+var listener = shortcuts.Listener()
+
+pub fn press(event: KeyEvent) {
+  chosen = @listener.press(event, commands) else return
+  match chosen {
+    :dip => lab.dip()
+    :swap_finger => hand.choose(if hand.finger == :wet { :dry } else { :wet })
+    :touch => hand.touch_anywhere()
+    :pause => lab.toggle_pause()
+    :slow => lab.toggle_slow_motion()
+  }
+}
+
+pub view Help() {
+  <details class="help">
+    <summary>"Tips and keys"</summary>
+    <p>"Drag the dark backdrop to look round the bench."</p>
+    <p>
+      "A film that's left alone drains to silver, then black, and pops. A wet finger tops it up."
+    </p>
+    <shortcuts.Sheet commands={commands}/>
+  </details>
+}
