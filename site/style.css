@@ -16,6 +16,8 @@ main {
   display: grid;
   grid-template: minmax(0, 1fr) / minmax(0, 1fr) 21rem;
   height: 100dvh;
+  padding: 0;
+  background: var(--backdrop);
 }
 
 /* The stage */
@@ -90,7 +92,7 @@ aside section + section { border-top: 1px solid var(--line) }
 
 .figures {
   display: grid;
-  grid-template-columns: repeat(3, 1fr);
+  grid-template-columns: 1fr 1.1fr 0.8fr;
   gap: 0;
   margin-bottom: 0.25rem;
 }
@@ -186,18 +188,39 @@ aside h2 {
 .reading { color: var(--quiet); font-size: 0.85rem; font-variant-numeric: tabular-nums }
 .reading strong { color: var(--cream) }
 
-@media (max-width: 56rem) {
+@media (max-width: 72rem) {
+  h1 { font-size: 1.25rem }
+  .theater > header { padding-inline: 1rem }
+}
+
+@media (max-width: 60rem) {
   main {
     display: block;
     height: auto;
   }
 
   .theater { grid-template-rows: auto min(100vw, 70svh) auto }
-  .theater > header { padding-inline: 1rem }
   .caption { height: 5.25rem }
 
   aside {
+    display: grid;
+    grid-template-columns: repeat(auto-fit, minmax(min(21rem, 100%), 1fr));
     border-inline-start: none;
     border-top: 1px solid var(--line);
   }
+}
+
+@media (max-width: 50rem) {
+  .theater > header {
+    display: grid;
+    grid-template-columns: minmax(0, 1fr) auto;
+    column-gap: 0.5rem;
+  }
+
+  .segmented { justify-self: start }
+  .playback { justify-content: end }
+}
+
+@media (max-width: 24rem) {
+  .theater > header > .segmented svg { display: none }
 }

@@ -40,7 +40,7 @@ test "the waist holds at 65 mm, and at 68 it snaps into two skins" {
 test "shrinking a hoop snaps the sleeve, and a dip gives one that fits" {
   tab = open_bench()
   tab.type("Right hoop", "40")
-  wait(1s)
+  wait(1500ms)
   expect states(tab) == "capped capped" and figure(tab, "Snaps past") == 40.0
   expect is_drawn(tab, -29.0, 40.0) and not is_drawn(tab, 29.0, 40.0)
 
@@ -114,4 +114,13 @@ test "with reduced motion, the page opens paused on a finished sleeve" {
   wait(200ms)
   expect tab.attribute("Pause", "aria-pressed") == "true"
   expect figure(tab, "Waist").is_near(77.2, 2.0) and is_drawn(tab, -20.0, 0.0)
+}
+
+test "the page fits a phone" {
+  tab = open_bench(settling: 0s)
+  tab.resize(360, 740)
+  wait(1s)
+  expect not tab.overflows_horizontally(css("html"))
+  expect not tab.bounding_box("Dry finger").overlaps(tab.bounding_box("Dip again"))
+  expect is_drawn(tab, 0.0, 34.0) and not is_drawn(tab, 0.0, 44.0)
 }

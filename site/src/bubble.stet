@@ -10,7 +10,9 @@ pub data Bubble { center: Vector, radius: F64, liquid: Liquid, age: F64 = 0.0 }
 pub fn Bubble.pinched_from(parent: Sleeve, hoops: Hoops) -> Bubble {
   radius = 2.5 + 0.07 * min(hoops.left, hoops.right)
   neck = share_at(parent.shape.waist_index())
-  liquid = parent.liquid.part(neck - 0.1, neck + 0.1, :ball, Profile.ball(radius).area())
+
+  // A thread of film is blown up into a ball, so the bubble is thinner than the neck was.
+  liquid = parent.liquid.part(neck - 0.1, neck + 0.1, :ball, Profile.ball(radius).area() / 12.0)
   Bubble { center: Vector { x: parent.shape.waist().x }, radius, liquid }
 }
 

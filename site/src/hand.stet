@@ -93,7 +93,8 @@ fn stir(from: Point, to: Point) {
   if is_one_stroke { lab.stir(end.piece, start.place, end.place) }
 }
 
-// The keyboard can't point, so it touches the first piece that there is, with a stroke up its front.
+// The keyboard can't point, so it touches the first piece that there is, with a stroke up its
+// front.
 pub fn touch_anywhere() {
   piece = Piece.all.first_where(piece => lab.bench.film.has(piece)) else return
   layout = lab.bench.film.liquid_of(piece)?.layout else return

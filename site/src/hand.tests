@@ -10,7 +10,7 @@ test "dragging a hoop's wire draws the hoops apart, until the sleeve snaps" {
   point_at(tab, 45.0, 50.0)
   tab.pointer_up()
   point_at(tab, 70.0, 50.0)
-  wait(1s)
+  wait(1500ms)
   expect tab.value("Gap") == "90" and states(tab) == "capped capped"
 }
 

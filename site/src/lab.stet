@@ -17,7 +17,9 @@ task start_still {
 }
 
 pub fn advance(real_seconds: F64) {
-  if not @is_paused { @bench.advance(pace.bench_seconds(real_seconds, @bench.film, @is_slow)) }
+  if not @is_paused {
+    @bench.advance(pace.bench_seconds(real_seconds, @bench.film, @is_slow))
+  }
 }
 
 pub fn toggle_pause() { @is_paused = not @is_paused }

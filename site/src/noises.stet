@@ -21,11 +21,11 @@ task follow_events {
 
 // A plip slides from one pitch to another, in hertz. Smaller things are higher.
 table pitches(event: Event) -> (F64, F64) {
-  :dipped or :rejoined => (180.0, 420.0)
-  :snapped => (420.0, 1500.0)
-  :burst => (420.0, 60.0)
+  :dipped or :rejoined                  => (180.0, 420.0)
+  :snapped                              => (420.0, 1500.0)
+  :burst                                => (420.0, 60.0)
   :popped(:bubble) or :drained(:bubble) => (1300.0, 2600.0)
-  :popped(_) or :drained(_) => (950.0, 190.0)
+  :popped(_) or :drained(_)             => (950.0, 190.0)
 }
 
 fn play(event: Event) {

@@ -46,10 +46,10 @@ pub inline fn dimmed(channel: u8, brightness: u8) -> u8 {
 
 // A film reflects more at a slant. A screen hasn't the range for Fresnel's real curve, so this is a
 // gentler one. A lamp beside the eye adds a gleam where the film faces it, and the last few degrees
-// fade out, which smooths the film's outline.
+// are dimmed, which smooths the film's outline.
 fn slant_at(facing: F64) -> Slant {
   gleam = 0.5 * facing.powi(60)
-  brightness = min(1.06 - 0.62 * facing + gleam, 1.0) * min(70.0 * facing * facing, 1.0)
+  brightness = min(1.06 - 0.62 * facing + gleam, 1.0) * min(0.4 + 25.0 * facing * facing, 1.0)
   Slant {
     detour: 2.0 * (refractive_index * refractive_index - 1.0 + facing * facing).sqrt(),
     brightness: to_byte(brightness),

@@ -13,8 +13,9 @@ const bursting_overhang = 9.0
 
 const drag = 2.6
 
-// The draft that a sleeve would feel with its waist closed. A wider one feels much less.
-const draft = 420.0
+// A sleeve shivers more as its waist narrows, and most once that has lost this share of its width.
+const shakiest_pinch = 0.4
+const strongest_draft = 170.0
 
 // The share of the air still to be pumped that moves in a second.
 const pump_rate = 7.0
@@ -69,9 +70,10 @@ pub fn Sleeve.next_shape(self, hoops: Hoops, seconds: F64) -> Profile {
   claim result.first().is_on(hoops, :left) and result.last().is_on(hoops, :right)
 
   var shape = carried(@shape, hoops)
-  pinch = max(1.0 - shape.waist().radius / min(hoops.left, hoops.right), 0.12)
+  pinch = 1.0 - shape.waist().radius / min(hoops.left, hoops.right)
+  draft = strongest_draft * (pinch / shakiest_pinch).clamp(0.35, 1.0).powi(3)
   tension.pull(edit shape, drag, seconds)
-  tension.ruffle(edit shape, draft * pinch * pinch, @age, seconds)
+  tension.ruffle(edit shape, draft, @age, seconds)
   tension.coast(edit shape, seconds)
   if @trapped is some(wanted) {
     air = @shape.volume()

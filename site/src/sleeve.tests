@@ -42,6 +42,26 @@ test "whatever the hoops' sizes, the waist holds just short of the catenoid's li
   expect sleeve.has_closed()
 }
 
+// How far the film wavers in a second, a quarter of the way along.
+fn shiver(hoops: Hoops) -> F64 {
+  var sleeve = Sleeve(Hoops {})
+  draw_out(edit sleeve, Hoops {}, hoops, 2.0)
+  draw_out(edit sleeve, hoops, hoops, 4.0)
+  var least = F64.infinity(), most = 0.0
+  for _ in 0..100 {
+    draw_out(edit sleeve, hoops, hoops, 0.01)
+    least = min(least, sleeve.shape.nodes[segments / 4].radius)
+    most = max(most, sleeve.shape.nodes[segments / 4].radius)
+  }
+
+  most - least
+}
+
+test "a sleeve shivers visibly near its limit, and hardly at all when it's short" {
+  expect shiver(Hoops { gap: 65.0 }) > 1.0
+  expect shiver(Hoops { gap: 30.0 }) < 0.1
+}
+
 test "a cylinder's worth of trapped air holds a cylinder, far past where an open sleeve closes" {
   sleeve = rested(Hoops { gap: 150.0 }, trapped: pi * 50.0 * 50.0 * 150.0)
   for node in sleeve.shape.nodes { expect node.radius.is_near(50.0, 0.3) }

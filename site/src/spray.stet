@@ -31,7 +31,7 @@ pub fn burst(film: Film, piece: Piece, origin: Place) -> List<Droplet> {
       position: film.center_of(piece) + position,
       velocity: (position - hole) * ((25.0 + 130.0 * vigor * vigor) / (distance + 1.0)),
       color: film_color(liquid.thickness.sample(liquid.layout.place(along, Bearing(turns))), 0.2),
-      radius: 0.75 - 0.5 * vigor,
+      radius: 0.62 - 0.4 * vigor,
       age: -distance / tear_speed,
     }
   })

@@ -1,9 +1,10 @@
 // The canvas, and the loop that runs and draws each frame.
 import browser
 import ./camera { Camera }
+import ./detail
 import ./hand
 import ./lab
-import ./scene
+import ./scene { Shot }
 
 pub view Stage() {
   <canvas
@@ -26,24 +27,30 @@ pub view Stage() {
 fn animate(canvas: HTMLCanvasElement) {
   pen = canvas.get_context("2d") else return
   sheet = OffscreenCanvas(1, 1)
+  var film_density = 1.0
   var last_frame = await Window.next_frame()
   loop {
     now = await Window.next_frame()
     lab.advance((now - last_frame) / 1000.0)
     last_frame = now
-
     hand.survey(F64(canvas.client_width), F64(canvas.client_height))
-    density = min(window.device_pixel_ratio, 2.0)
-    resize(canvas, hand.camera.at_density(density))
-    pen.set_transform(density, 0, 0, density, 0, 0)
-    shot = scene.Shot { camera: hand.camera, lit: hand.hoop, film_density: density }
-    scene.draw(pen, sheet, lab.bench, shot)
+    fit(pen, hand.camera)
+
+    started = window.performance.now()
+    scene.draw(pen, sheet, lab.bench, Shot { camera: hand.camera, lit: hand.hoop, film_density })
+    film_density = detail.next_density(film_density, window.performance.now() - started)
   }
 }
 
-// Setting a canvas's size is slow even if it's the same, so this only does so when it has changed.
-fn resize(canvas: HTMLCanvasElement, camera: Camera) {
-  (width, height) = (camera.width.round().to_int_clamped(), camera.height.round().to_int_clamped())
+// Gives the canvas enough pixels to be sharp, and lets the pen go on counting in the camera's.
+fn fit(pen: CanvasRenderingContext2D, camera: Camera) {
+  density = min(window.device_pixel_ratio, 2.0)
+  width = (camera.width * density).round().to_int_clamped()
+  height = (camera.height * density).round().to_int_clamped()
+
+  // Setting a canvas's size is slow, even if it's the size that it already has.
+  canvas = pen.canvas
   if canvas.width != width { canvas.width = width }
   if canvas.height != height { canvas.height = height }
+  pen.set_transform(density, 0, 0, density, 0, 0)
 }

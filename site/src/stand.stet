@@ -15,7 +15,7 @@ const reach = 12.0
 pub data Stand { wire: List<Point>, post_top: Point, knob: Point, knob_radius: F64 }
 
 pub fn Stand.of(hoops: Hoops, side: Side, lens: Lens) -> Stand {
-  (x, radius) = (hoops.x(side), hoops.radius(side) + wire_width / 3.0)
+  (x, radius) = (hoops.x(side), hoops.radius(side))
   Stand {
     wire: List.filled_by(
       wire_pieces + 1,
