@@ -11,6 +11,9 @@ import ./stand
 // Dragging the backdrop by one pixel turns the view by this many radians.
 const turn_rate = 0.004
 
+// A pointer can take hold of a hoop from this many pixels away.
+const easy_reach = 18.0
+
 pub type Finger = wet | dry
 
 // A pointer keeps hold of what it first pressed, wherever it goes after that.
@@ -38,9 +41,12 @@ pub fn survey(width: F64, height: F64) {
   @pointed_at = @pointer.map(point => target_at(point))
 }
 
+// Over the film, a pointer has to be right on a wire, or a small screen would leave none to touch.
 fn target_at(point: Point) -> Target {
-  if stand.hoop_at(lab.bench.hoops, @camera.lens(), point) is some(side) { return :hoop(side) }
-  if spot_at(point) is some(spot) { :film(spot) } else { :backdrop }
+  (lens, under) = (@camera.lens(), spot_at(point))
+  reach = if under is none { easy_reach } else { stand.wire_width * lens.scale }
+  if stand.hoop_at(lab.bench.hoops, lens, point, reach) is some(side) { return :hoop(side) }
+  if under is some(spot) { :film(spot) } else { :backdrop }
 }
 
 fn spot_at(point: Point) -> Spot? { engine.nearest_spot(lab.bench.film, @camera, point) }
@@ -76,7 +82,11 @@ pub fn move(event: PointerEvent) {
 }
 
 pub fn release(event: PointerEvent) { @grips.swap_remove(event.id) }
-pub fn leave() { @pointer = none }
+
+// A finger can't hover, so the spot that it last touched goes on being measured.
+pub fn leave(event: PointerEvent) {
+  if not event.touch or @pointed_at is not some(:film(_)) { @pointer = none }
+}
 
 // The other hoop mirrors the one that's pulled, unless a second hand is holding it.
 fn pull(side: Side, slide: F64) {

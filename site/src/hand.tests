@@ -1,4 +1,4 @@
-import test_tabs { BrowserTab, wait }
+import test_tabs { BrowserTab, css, wait }
 import ./visit { headline, is_drawn, on_stage, open_bench, point_at, stage, states }
 
 with test_tabs
@@ -99,4 +99,19 @@ test "a dry finger pops one skin at a time, and can still hold a hoop or miss" {
   expect headline(tab) == "Pop goes the right skin." and states(tab) == "capped bare"
   wait(2s)
   expect is_drawn(tab, -50.0, 0.0) and not is_drawn(tab, 50.0, 0.0)
+}
+
+test "on a phone, a touch just inside a wire lands on the film, and one just outside takes the hoop" {
+  tab = open_bench(settling: 0s)
+  tab.resize(390, 800)
+  wait(1500ms)
+  for (z, rings) in [(-38.0, 1), (-66.0, 0)] {
+    (left, top) = on_stage(tab, 29.0, 0.0, z: z)
+    tab.finger_down(stage, left, top)
+    tab.finger_move(stage, left - 8.0, top)
+    wait(100ms)
+    tab.finger_up()
+    wait(100ms)
+    expect (tab.value("Gap") == "58") == (rings == 1) and tab.count(css(".ring")) == rings
+  }
 }

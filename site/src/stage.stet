@@ -19,7 +19,7 @@ pub view Stage() {
     on.pointermove={hand.move(event)}
     on.pointerup={hand.release(event)}
     on.pointercancel={hand.release(event)}
-    on.pointerleave={hand.leave()}
+    on.pointerleave={hand.leave(event)}
     on.mount={await animate(element)}
   ></canvas>
 }

@@ -9,9 +9,6 @@ pub const wire_width = 2.2
 
 const wire_pieces = 120
 
-// A pointer can take hold of a hoop from this many pixels away.
-const reach = 12.0
-
 pub data Stand { wire: List<Point>, post_top: Point, knob: Point, knob_radius: F64 }
 
 pub fn Stand.of(hoops: Hoops, side: Side, lens: Lens) -> Stand {
@@ -34,8 +31,8 @@ pub fn is_in_front(hoops: Hoops, side: Side, lens: Lens) -> Bool {
   side.sign * lens.eye.x > hoops.gap / 2.0
 }
 
-// The hoop whose wire, post or knob is under a point on the screen, or the nearer if both are.
-pub fn hoop_at(hoops: Hoops, lens: Lens, point: Point) -> Side? {
+// The hoop whose wire, post or knob is within `reach` pixels of a point, or the nearer if both are.
+pub fn hoop_at(hoops: Hoops, lens: Lens, point: Point, reach: F64) -> Side? {
   distances = Side.all.map(side => (side, Stand.of(hoops, side, lens).distance_to(point)))
   (side, distance) = try distances.min_by(each => each.1)
   if distance <= reach { side } else { none }
