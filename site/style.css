@@ -23,6 +23,7 @@ main {
 /* The stage */
 
 .theater {
+  container-type: inline-size;
   display: grid;
   grid-template: auto minmax(0, 1fr) auto / minmax(0, 1fr);
   background: var(--backdrop);
@@ -141,7 +142,7 @@ aside section + section { border-top: 1px solid var(--line) }
   gap: 0.5rem;
 }
 
-.help { padding: 0.2rem 1.25rem; border-block: 1px solid var(--line); border-bottom: none }
+.help { padding: 0.2rem 1.25rem; border: none; border-top: 1px solid var(--line) }
 .help p { margin-bottom: 0.6rem; color: var(--quiet) }
 
 /* The charts */
@@ -210,7 +211,7 @@ aside h2 {
   }
 }
 
-@media (max-width: 50rem) {
+@container (max-width: 46rem) {
   .theater > header {
     display: grid;
     grid-template-columns: minmax(0, 1fr) auto;

@@ -8,10 +8,17 @@ import ./sleeve { Sleeve }
 // An open sleeve is on the brink from this share of its widest gap.
 const brink = 0.94
 
+// A film that's thinner than this on average is mostly silver and black.
+const silver_thickness = 150.0
+
 // What's happening, and what to try next.
 pub fn caption(bench: Bench) -> (Text, Text) {
   if bench.film is :joined(sleeve) {
-    return if bench.is_sealed() { about_sealed(sleeve, bench.hoops) } else { about_open(bench) }
+    return if bench.is_sealed() {
+      about_sealed(sleeve, bench.hoops)
+    } else {
+      about_open(sleeve, bench)
+    }
   }
 
   headline = match bench.latest {
@@ -25,7 +32,7 @@ pub fn caption(bench: Bench) -> (Text, Text) {
   (headline, way_back(bench.film))
 }
 
-fn about_open(bench: Bench) -> (Text, Text) {
+fn about_open(sleeve: Sleeve, bench: Bench) -> (Text, Text) {
   stretch = bench.hoops.gap / catenoid.widest_gap(bench.hoops)
   if stretch > 1.0 {
     ("Too far!", "No open sleeve can span this gap.")
@@ -33,6 +40,8 @@ fn about_open(bench: Bench) -> (Text, Text) {
     ("The waist is shivering.", "Past the red marks, it will close.")
   } else if bench.latest == :rejoined and bench.hoops.are_touching() {
     ("The skins have joined up.", "Draw the hoops apart again.")
+  } else if sleeve.liquid.average() < silver_thickness {
+    ("The color is draining away.", "Top it up with a wet finger, or dip again.")
   } else {
     (
       "Draw the hoops apart.",
