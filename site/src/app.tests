@@ -1,9 +1,10 @@
 import test_tabs { css, open_blank_tab, wait }
-import ./visit { figure, headline, is_drawn, open_bench, states }
+import ./visit { figure, headline, is_drawn, on_stage, open_bench, stage, states }
 
 with test_tabs
 
 test "the page opens on a catenoid, and gives its true figures" {
+  set_time_limit(120s)
   tab = open_bench()
   wait(1s)
   expect headline(tab) == "Draw the hoops apart." and states(tab) == "joined joined"
@@ -13,9 +14,17 @@ test "the page opens on a catenoid, and gives its true figures" {
   expect figure(tab, "Waist").is_near(77.2, 1.0) and figure(tab, "Air inside").is_near(328.0, 2.0)
   expect figure(tab, "Snaps past") == 66.0
   expect is_drawn(tab, 0.0, 36.0) and not is_drawn(tab, 0.0, 41.0)
+
+  // A red mark stands on the rail at half the limit, on each side.
+  for x in [-33.14, 33.14] {
+    (left, top) = on_stage(tab, x, -81.0)
+    mark = tab.color_at(stage, left, top - 18.0)
+    expect (mark.r, mark.g, mark.b) == (255, 107, 94)
+  }
 }
 
 test "the waist holds at 65 mm, and at 68 it snaps into two skins" {
+  set_time_limit(120s)
   tab = open_bench()
   tab.type("Gap", "65")
   wait(2s)
@@ -38,6 +47,7 @@ test "the waist holds at 65 mm, and at 68 it snaps into two skins" {
 }
 
 test "shrinking a hoop snaps the sleeve, and a dip gives one that fits" {
+  set_time_limit(120s)
   tab = open_bench()
   tab.type("Right hoop", "40")
   wait(1500ms)
@@ -52,6 +62,7 @@ test "shrinking a hoop snaps the sleeve, and a dip gives one that fits" {
 }
 
 test "trapped air keeps its volume, bulges when it's squeezed, and at last bursts" {
+  set_time_limit(120s)
   tab = open_bench()
   tab.click("Trap the air")
   air = figure(tab, "Air inside")
@@ -70,6 +81,7 @@ test "trapped air keeps its volume, bulges when it's squeezed, and at last burst
 }
 
 test "a puff adds a fifth, a sip takes it back, and opening the lids lets it go" {
+  set_time_limit(120s)
   tab = open_bench()
   air = figure(tab, "Air inside")
   tab.click("Puff in")
@@ -84,6 +96,7 @@ test "a puff adds a fifth, a sip takes it back, and opening the lids lets it go"
 }
 
 test "a pause freezes a collapse, and trapping the air then saves the sleeve" {
+  set_time_limit(120s)
   tab = open_bench()
   tab.type("Gap", "75")
   wait(300ms)
@@ -98,6 +111,7 @@ test "a pause freezes a collapse, and trapping the air then saves the sleeve" {
 }
 
 test "slow motion draws a collapse out" {
+  set_time_limit(120s)
   tab = open_bench()
   tab.click("Slow motion")
   tab.type("Gap", "100")
@@ -108,6 +122,7 @@ test "slow motion draws a collapse out" {
 }
 
 test "with reduced motion, the page opens paused on a finished sleeve" {
+  set_time_limit(120s)
   tab = open_blank_tab()
   tab.set_reduced_motion(true)
   tab.visit("/")
@@ -117,10 +132,19 @@ test "with reduced motion, the page opens paused on a finished sleeve" {
 }
 
 test "the page fits a phone" {
+  set_time_limit(120s)
   tab = open_bench(settling: 0s)
   tab.resize(360, 740)
   wait(1s)
   expect not tab.overflows_horizontally(css("html"))
   expect not tab.bounding_box("Dry finger").overlaps(tab.bounding_box("Dip again"))
   expect is_drawn(tab, 0.0, 34.0) and not is_drawn(tab, 0.0, 44.0)
+}
+
+test "no run of clicks and keys breaks the page" {
+  set_time_limit(120s)
+  tab = open_bench(settling: 0s)
+  tab.run_random_steps(30)
+  expect states(tab) is "joined joined" | "capped capped" | "capped bare" | "bare capped"
+    | "bare bare"
 }

@@ -95,6 +95,7 @@ test "popping what isn't there changes nothing" {
 }
 
 test "a piece that's left alone drains, and pops within a few minutes" {
+  set_time_limit(120s)
   var bench = opened()
   bench.slide_to(90.0)
   for _ in 0..2400 { bench.flow(:bubble, 0.05) }

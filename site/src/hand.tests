@@ -4,6 +4,7 @@ import ./visit { headline, is_drawn, on_stage, open_bench, point_at, stage, stat
 with test_tabs
 
 test "dragging a hoop's wire draws the hoops apart, until the sleeve snaps" {
+  set_time_limit(120s)
   tab = open_bench()
   point_at(tab, 29.0, 50.0)
   tab.pointer_down()
@@ -15,6 +16,7 @@ test "dragging a hoop's wire draws the hoops apart, until the sleeve snaps" {
 }
 
 test "a knob that's pushed past the middle stops there, and comes back with the pointer" {
+  set_time_limit(120s)
   tab = open_bench()
   point_at(tab, -29.0, -81.0)
   tab.pointer_down()
@@ -25,6 +27,7 @@ test "a knob that's pushed past the middle stops there, and comes back with the 
 }
 
 test "two fingers each keep their own hoop, and an interrupted touch lets go" {
+  set_time_limit(120s)
   tab = open_bench()
   for (finger, x) in [(1, -29.0), (2, 29.0)] {
     (left, top) = on_stage(tab, x, -65.0)
@@ -48,6 +51,7 @@ test "two fingers each keep their own hoop, and an interrupted touch lets go" {
 }
 
 test "dragging the backdrop turns the view, and leaves the hoops alone" {
+  set_time_limit(120s)
   tab = open_bench()
   expect is_drawn(tab, 40.0, 0.0)
   tab.point_at(stage, 10.0, 50.0)
@@ -65,6 +69,7 @@ fn poke(tab: BrowserTab, x: F64, y: F64) {
 }
 
 test "a wet finger changes the colors and pops nothing, and a dry one pops the sleeve" {
+  set_time_limit(120s)
   (stirred, untouched) = (open_bench(settling: 0s), open_bench())
   (left, top) = on_stage(stirred, 0.0, 10.0)
   point_at(stirred, 0.0, -15.0)
@@ -84,6 +89,7 @@ test "a wet finger changes the colors and pops nothing, and a dry one pops the s
 }
 
 test "a dry finger pops one skin at a time, and can still hold a hoop or miss" {
+  set_time_limit(120s)
   tab = open_bench()
   tab.click("Dry finger")
   poke(tab, 29.0, 50.0)
@@ -102,6 +108,7 @@ test "a dry finger pops one skin at a time, and can still hold a hoop or miss" {
 }
 
 test "on a phone, a touch just inside a wire lands on the film, and one just outside takes the hoop" {
+  set_time_limit(120s)
   tab = open_bench(settling: 0s)
   tab.resize(390, 800)
   wait(1500ms)

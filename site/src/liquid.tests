@@ -16,6 +16,7 @@ fn Liquid.rest(edit self, tenths: Int) {
 fn even(layout: Layout) -> Liquid { Liquid.filled_by(layout, 1.0, _ => 600.0) }
 
 test "an even film thins, and most of all at the top" {
+  set_time_limit(120s)
   var liquid = even(each(Layout.tube, :disc, :ball))
   liquid.rest(50)
   expect 520.0 < liquid.average() < 565.0

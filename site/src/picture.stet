@@ -73,6 +73,9 @@ inline fn Picture.lay(edit self, at: Int, color: Color) {
 }
 
 inline fn over(front: u8, behind: u8) -> u8 {
+  // A layer with nothing behind it is exactly its own color, and none is darkened by another.
+  claim if behind == 0 { result == front } else { result >= front }
+
   front + dimmed(255 - front, dimmed(behind, see_through))
 }
 

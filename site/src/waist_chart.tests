@@ -8,6 +8,7 @@ fn number(tab: BrowserTab, target: Str, attribute: Str) -> F64 {
 }
 
 test "the dot rests on the curve, which ends at the limit, and goes when the sleeve does" {
+  set_time_limit(120s)
   tab = open_bench()
   dot = css(".waist-chart circle")
 
