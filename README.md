@@ -25,8 +25,8 @@ With Node 22.15 or later:
 
 A waist has closed when it's 2 mm across or less.
 
-- **Proved** (bench.stet): a step that closes the waist turns the sleeve into two skins and a bubble. A step that doesn't leaves it whole, unless it holds trapped air and bursts, which leaves nothing. The bench never holds a sleeve whose waist has closed.
-- **Only tested:** that the waist is computed well. An open sleeve settles into a catenoid. For five pairs of sizes, it holds at 98% of the catenoid's widest gap and closes at 102%, though the simulation is never told that limit. Trapped air keeps its volume, and skins end up flat.
+- **Proved** (bench.stet): a step of the motion that closes the waist turns the sleeve into two skins and a bubble. A step that doesn't leaves it whole, unless it holds trapped air and bursts, which leaves nothing. The bench never holds a sleeve whose waist has closed.
+- **Only tested:** that the waist is computed well. An open sleeve settles into a catenoid. For five pairs of sizes, it holds at 98% of the catenoid's widest gap and closes at 102%, though the simulation is never told that limit. Trapped air keeps its volume, only too much of it bursts a sleeve, and skins end up flat.
 
 ### Each hoop is bare, capped or joined to the other, with no scraps
 

@@ -66,6 +66,12 @@ test "lids hold a sleeve past its limit, and it snaps when they come off" {
   expect bench.latest == :snapped
 }
 
+test "a hard tug snaps a sleeve just short of its limit" {
+  var bench = Bench.dipped(Hoops {})
+  bench.slide_to(66.0)
+  expect bench.latest == :snapped
+}
+
 test "two skins that touch become a sleeve, but one alone doesn't" {
   var bench = opened()
   bench.slide_to(90.0)
