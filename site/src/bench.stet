@@ -5,7 +5,8 @@ import ./engine
 import ./film { Film, Piece }
 import ./grid { Place }
 import ./hoops { Hoops, Side, least_gap }
-import ./sleeve { Sleeve, closed_radius }
+import ./rules { is_closed, is_swollen }
+import ./sleeve { Sleeve }
 import ./spray { Droplet }
 import ./tension
 
@@ -106,13 +107,19 @@ pub fn Bench.move(edit self, seconds: F64) {
 
 fn Bench.tick(edit self, seconds: F64) {
   // A sleeve turns into two skins and a bubble exactly when its computed waist closes. If that's
-  // still open, the sleeve stays, unless trapped air has burst it.
+  // still open, it bursts exactly when trapped air has swollen it too far, and otherwise it takes
+  // the computed shape and keeps its air. The page is told which of these happened.
   claim if old @film is :joined(before) {
-    if before.next_shape(@hoops, seconds).waist().radius <= closed_radius {
+    shape = before.next_shape(@hoops, seconds)
+    if is_closed(shape) {
       @latest == :snapped and every piece: Piece { @film.has(piece) == (piece != :sleeve) }
+    } else if before.trapped is not none and is_swollen(shape, @hoops) {
+      @latest == :burst and every piece: Piece { not @film.has(piece) }
     } else {
-      @film.has(:sleeve)
-        or (before.trapped is not none and every piece: Piece { not @film.has(piece) })
+      @latest == old @latest
+        and @film is :joined(after)
+        and identical(after.shape, shape)
+        and identical(after.trapped, before.trapped)
     }
   }
 

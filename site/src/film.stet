@@ -3,9 +3,10 @@
 import ./bubble { Bubble }
 import ./hoops { Hoops, Side }
 import ./liquid { Liquid }
-import ./profile { Profile, segments }
+import ./profile { Profile }
+import ./rules { is_closed }
 import ./skin { Skin }
-import ./sleeve { Sleeve, closed_radius }
+import ./sleeve { Sleeve }
 import ./space { Vector }
 
 pub type Film = joined(Sleeve) | apart(Remains)
@@ -46,7 +47,7 @@ pub spec fn Film.hangs_on(self, hoops: Hoops) -> Bool {
 }
 
 pub spec fn Film.has_closed_waist(self) -> Bool {
-  self is :joined(sleeve) and any i in 1..segments { sleeve.shape.nodes[i].radius <= closed_radius }
+  self is :joined(sleeve) and is_closed(sleeve.shape)
 }
 
 pub fn Film.snapped(sleeve: Sleeve, hoops: Hoops) -> Film {

@@ -29,7 +29,11 @@ pub fn Hoops.radius(self, side: Side) -> Radius {
   }
 }
 
-pub fn Hoops.x(self, side: Side) -> F64 { side.sign * @gap / 2.0 }
+pub fn Hoops.x(self, side: Side) -> F64 {
+  claim result == if side == :left { -@gap / 2.0 } else { @gap / 2.0 }
+
+  side.sign * @gap / 2.0
+}
 
 pub fn Hoops.are_touching(self) -> Bool { @gap == least_gap }
 

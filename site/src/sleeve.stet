@@ -2,10 +2,11 @@
 import ./hoops { Hoops }
 import ./liquid { Liquid }
 import ./profile { Profile, rim, segments, share_at }
+import ./rules { is_swollen }
 import ./tension
 
 // A waist of this radius or less has closed.
-pub const closed_radius = 1.0
+const closed_radius = 1.0
 
 // Trapped air bursts a sleeve that swells past this radius, or this far past a hoop's face.
 const bursting_radius = 80.0
@@ -55,6 +56,12 @@ pub fn Sleeve.has_closed(self) -> Bool {
 }
 
 pub fn Sleeve.is_overblown(self) -> Bool {
+  claim every hoops: Hoops {
+    if @shape.last().is_on(hoops, :right) {
+      result == (@trapped is not none and is_swollen(@shape, hoops))
+    }
+  }
+
   reach = @shape.last().x + bursting_overhang
   @trapped is not none
     and @shape.nodes.any(node => node.radius > bursting_radius or node.x.abs() > reach)
