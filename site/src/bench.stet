@@ -4,7 +4,7 @@ import ./catenoid
 import ./engine
 import ./film { Film, Piece }
 import ./grid { Place }
-import ./hoops { Hoops, Side, least_gap }
+import ./hoops { Hoops, least_gap }
 import ./rules { is_closed, is_swollen }
 import ./sleeve { Sleeve }
 import ./spray { Droplet }
@@ -32,6 +32,13 @@ pub type Bench {
 }
   claim @film.hangs_on(@hoops)
   claim not @film.has_closed_waist()
+  // The caption reports the latest event, so that has to be true of the film that there is.
+  claim match @latest {
+    :dipped | :rejoined => @film.has(:sleeve)
+    :snapped => every piece: Piece { @film.has(piece) == (piece != :sleeve) }
+    :burst => @film.is_gone()
+    :popped(piece) | :drained(piece) => not @film.has(piece) and not @film.has(:sleeve)
+  }
 
 // Hoops of these sizes, pressed together and fresh from the soap, about to be drawn apart.
 pub fn Bench.dipped(sizes: Hoops) -> Bench {
@@ -65,7 +72,7 @@ pub fn Bench.pump(edit self, breath: Breath) {
 
 // A wet finger comes down at `to`, or slides there from `from`.
 pub fn Bench.stir(edit self, piece: Piece, from: Place?, to: Place) {
-  claim every other: Piece { @film.has(other) == (old @film).has(other) }
+  claim @film.has_same_pieces(old @film)
 
   edit liquid = @film.liquid_of(piece) else return
   if from is some(start) { liquid.stir(start, to) } else { liquid.wet(to, first_drop) }
@@ -81,6 +88,11 @@ pub fn Bench.pop(edit self, piece: Piece, at: Place = Place {}) {
 }
 
 fn Bench.lose(edit self, piece: Piece, cause: Event, at: Place = Place {}) {
+  proved require @film.has(piece)
+  proved require cause == :popped(piece)
+    or cause == :drained(piece)
+    or (cause == :burst and piece == :sleeve)
+
   @droplets += spray.burst(@film, piece, at)
   @film.remove(piece)
   @latest = cause
@@ -114,7 +126,7 @@ fn Bench.tick(edit self, seconds: F64) {
     if is_closed(shape) {
       @latest == :snapped and every piece: Piece { @film.has(piece) == (piece != :sleeve) }
     } else if before.trapped is not none and is_swollen(shape, @hoops) {
-      @latest == :burst and every piece: Piece { not @film.has(piece) }
+      @latest == :burst and @film.is_gone()
     } else {
       @latest == old @latest
         and @film is :joined(after)
@@ -123,9 +135,17 @@ fn Bench.tick(edit self, seconds: F64) {
     }
   }
 
-  // Film never comes from nowhere, so a sleeve only grows back where two skins touch.
-  claim if @film.has(:sleeve) and not (old @film).has(:sleeve) {
-    @hoops.are_touching() and every side: Side { (old @film).state_of(side) == :capped }
+  // Two skins join exactly when their hoops come together, bubble or no bubble. Otherwise no piece
+  // comes or goes, so film never comes from nowhere.
+  claim if old @film is :apart(before) {
+    if before.left is not none
+        and before.right is not none
+        and old @hoops.gap > 8.0
+        and @hoops.gap == 8.0 {
+      @latest == :rejoined and @film is :joined(after) and after.trapped is none
+    } else {
+      @latest == old @latest and @film.has_same_pieces(old @film)
+    }
   }
 
   were_touching = @hoops.are_touching()

@@ -84,6 +84,14 @@ test "two skins that touch become a sleeve, but one alone doesn't" {
   expect bench.states() == (:bare, :capped)
 }
 
+test "two skins join even if the bubble has been popped" {
+  var bench = opened()
+  bench.slide_to(90.0)
+  bench.pop(:bubble)
+  bench.slide_to(0.0)
+  expect bench.states() == (:joined, :joined) and bench.latest == :rejoined
+}
+
 test "a popped skin turns into mist where it was, which soon clears" {
   var bench = opened()
   bench.slide_to(90.0)

@@ -36,6 +36,14 @@ pub fn Film.state_of(self, side: Side) -> HoopState {
   if @has(if side == :left { :left_skin } else { :right_skin }) { :capped } else { :bare }
 }
 
+pub spec fn Film.is_gone(self) -> Bool {
+  every piece: Piece { not @has(piece) }
+}
+
+pub spec fn Film.has_same_pieces(self, other: Film) -> Bool {
+  every piece: Piece { @has(piece) == other.has(piece) }
+}
+
 // Every edge of the film lies on a hoop.
 pub spec fn Film.hangs_on(self, hoops: Hoops) -> Bool {
   match self {
