@@ -29,7 +29,7 @@ pub fn caption(bench: Bench) -> (Text, Text) {
     :dipped | :rejoined => panic("the sleeve went for no reason")
   }
 
-  (headline, way_back(bench.film))
+  (headline, way_back(bench.film, bench.hoops))
 }
 
 fn about_open(sleeve: Sleeve, bench: Bench) -> (Text, Text) {
@@ -58,11 +58,14 @@ fn about_sealed(sleeve: Sleeve, hoops: Hoops) -> (Text, Text) {
   }
 }
 
-fn way_back(film: Film) -> Text {
-  if film.has(:left_skin) and film.has(:right_skin) {
-    "Touch the hoops together to join the skins, or dip again."
-  } else {
+// Skins join as the hoops meet, so a sleeve that's sipped shut on touching hoops stays snapped.
+fn way_back(film: Film, hoops: Hoops) -> Text {
+  if not (film.has(:left_skin) and film.has(:right_skin)) {
     "Dip the hoops for a fresh sleeve."
+  } else if hoops.are_touching() {
+    "Part the hoops, and touch them together again to join the skins."
+  } else {
+    "Touch the hoops together to join the skins, or dip again."
   }
 }
 

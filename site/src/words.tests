@@ -11,3 +11,20 @@ test "a sleeve that only flares is narrowest at its smaller hoop" {
   shown = figures(Bench.dipped(Hoops { left: 60.0, right: 20.0 }))
   expect shown[0] == Figure { label: "Waist", value: "40 mm" } and shown[1].value == "44 mL"
 }
+
+test "skins that were snapped apart on touching hoops join once those part and meet, as it says" {
+  var bench = Bench.dipped(Hoops {})
+  bench.aim(Hoops { gap: 8.0 })
+  for _ in 0..60 { bench.pump(:sip) }
+  bench.move(6.0)
+  expect bench.latest == :snapped
+  expect caption(bench).1 == "Part the hoops, and touch them together again to join the skins."
+
+  bench.aim(Hoops { gap: 9.0 })
+  bench.move(0.5)
+  expect caption(bench).1 == "Touch the hoops together to join the skins, or dip again."
+
+  bench.aim(Hoops { gap: 8.0 })
+  bench.move(0.5)
+  expect caption(bench).0 == "The skins have joined up."
+}
