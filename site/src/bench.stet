@@ -5,7 +5,7 @@ import ./engine
 import ./film { Film, Piece }
 import ./grid { Place }
 import ./hoops { Hoops, least_gap }
-import ./rules { is_closed, is_swollen }
+import ./rules { is_closed, is_swollen, is_tiny }
 import ./sleeve { Sleeve }
 import ./spray { Droplet }
 import ./tension
@@ -32,6 +32,7 @@ pub type Bench {
 }
   claim @film.hangs_on(@hoops)
   claim not @film.has_closed_waist()
+  claim if @film is :apart(remains) and remains.bubble is some(bubble) { is_tiny(bubble.radius) }
   // The caption reports the latest event, so that has to be true of the film that there is.
   claim match @latest {
     :dipped | :rejoined => @film.has(:sleeve)

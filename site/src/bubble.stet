@@ -2,12 +2,18 @@
 import ./hoops { Hoops }
 import ./liquid { Liquid }
 import ./profile { Profile, share_at }
+import ./rules { is_tiny }
 import ./sleeve { Sleeve }
 import ./space { Vector }
 
 pub data Bubble { center: Vector, radius: F64, liquid: Liquid, age: F64 = 0.0 }
 
 pub fn Bubble.pinched_from(parent: Sleeve, hoops: Hoops) -> Bubble {
+  // It's tiny beside even the smallest hoop, and it starts on the axis, where the waist was.
+  claim is_tiny(result.radius)
+  claim result.radius <= hoops.left / 5.0 and result.radius <= hoops.right / 5.0
+  claim identical(result.center, Vector { x: parent.shape.waist().x })
+
   radius = 2.5 + 0.07 * min(hoops.left, hoops.right)
   neck = share_at(parent.shape.waist_index())
 

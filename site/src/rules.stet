@@ -12,3 +12,6 @@ pub spec fn is_closed(shape: Profile) -> Bool {
 pub spec fn is_swollen(shape: Profile, hoops: Hoops) -> Bool {
   any node in shape.nodes { node.radius > 80.0 or node.x.abs() > hoops.gap / 2.0 + 9.0 }
 }
+
+// A bubble is from 7 to 14 mm across, which is enough to see and to touch.
+pub spec fn is_tiny(radius: F64) -> Bool { 3.5 <= radius <= 7.0 }
