@@ -4,8 +4,8 @@ import ./catenoid
 import ./engine
 import ./film { Film, Piece }
 import ./grid { Place }
-import ./hoops { Hoops, least_gap }
-import ./rules { is_closed, is_swollen, is_tiny }
+import ./hoops { Hoops, Side, least_gap }
+import ./rules { is_closed, is_drained, is_swollen, is_tiny }
 import ./sleeve { Sleeve }
 import ./spray { Droplet }
 import ./tension
@@ -43,19 +43,27 @@ pub type Bench {
 
 // Hoops of these sizes, pressed together and fresh from the soap, about to be drawn apart.
 pub fn Bench.dipped(sizes: Hoops) -> Bench {
-  claim result.film.has(:sleeve)
+  claim result.film.has(:sleeve) and not result.is_sealed() and result.latest == :dipped
+  claim result.hoops.left == sizes.left and result.hoops.right == sizes.right
 
   hoops = Hoops { ..sizes, gap: least_gap }
   wanted = sizes.with_gap((opening * catenoid.widest_gap(sizes)).round())
   Bench { hoops, wanted, film: :joined(Sleeve(hoops)) }
 }
 
-pub fn Bench.aim(edit self, wanted: Hoops) { @wanted = wanted }
+pub fn Bench.aim(edit self, wanted: Hoops) {
+  claim identical(self, Bench { ..old self, wanted })
+
+  @wanted = wanted
+}
 
 pub fn Bench.is_sealed(self) -> Bool { @film is :joined(sleeve) and sleeve.trapped is not none }
 
 // Lids trap whatever air the sleeve holds as they close. They come off when the sleeve goes.
 pub fn Bench.set_lids(edit self, are_on: Bool) {
+  claim @is_sealed() == (are_on and @film.has(:sleeve))
+  claim @film.has_same_pieces(old @film)
+
   if edit @film is :joined(sleeve) {
     sleeve.trapped = if are_on { sleeve.air() } else { none }
   }
@@ -63,6 +71,9 @@ pub fn Bench.set_lids(edit self, are_on: Bool) {
 
 // Pumping puts the lids on, if they were off.
 pub fn Bench.pump(edit self, breath: Breath) {
+  claim @is_sealed() == @film.has(:sleeve)
+  claim @film.has_same_pieces(old @film)
+
   if edit @film is :joined(sleeve) {
     sleeve.trapped = match breath {
       :puff => sleeve.air() * puff
@@ -85,6 +96,8 @@ pub fn Bench.pop(edit self, piece: Piece, at: Place = Place {}) {
     @film.has(other) == (other != piece and (old @film).has(other))
   }
 
+  claim if (old @film).has(piece) { @latest == :popped(piece) } else { identical(self, old self) }
+
   if @film.has(piece) { @lose(piece, :popped(piece), at: at) }
 }
 
@@ -100,12 +113,33 @@ fn Bench.lose(edit self, piece: Piece, cause: Event, at: Place = Place {}) {
 }
 
 pub fn Bench.advance(edit self, seconds: F64) {
+  // Time never puts film on a bare hoop, and with the lids off, only draining takes it off one.
+  claim every side: Side {
+    if (old @film).is_bare(side) { @film.is_bare(side) }
+  }
+
+  claim every side: Side {
+    if @film.is_bare(side) and not (old @film).is_bare(side) {
+      (old self).is_sealed() or @latest is :drained(_)
+    }
+  }
+
   @move(seconds)
   for piece in Piece.all { @flow(piece, seconds) }
   spray.fall(edit @droplets, seconds)
 }
 
 fn Bench.flow(edit self, piece: Piece, seconds: F64) {
+  // A piece goes exactly when its liquid has drained, and takes no other with it.
+  spec has_drained = (old @film).shape_of(piece) is some(before)
+    and (old @film).liquid_of(piece) is some(held)
+    and is_drained(engine.flowed(held, before.area(), seconds).thickness)
+  claim every other: Piece {
+    @film.has(other) == ((old @film).has(other) and not (other == piece and has_drained))
+  }
+
+  claim @latest == if has_drained { :drained(piece) } else { old @latest }
+
   shape = @film.shape_of(piece) else return
   edit liquid = @film.liquid_of(piece) else return
   liquid = engine.flowed(copy liquid, shape.area(), seconds)
@@ -114,6 +148,15 @@ fn Bench.flow(edit self, piece: Piece, seconds: F64) {
 
 // Moves the hoops and the film's shape on by `seconds`.
 pub fn Bench.move(edit self, seconds: F64) {
+  // However the hoops are pulled about, a bare one stays bare, and only trapped air can bare one.
+  claim every side: Side {
+    if (old @film).is_bare(side) { @film.is_bare(side) }
+  }
+
+  claim if not (old self).is_sealed() {
+    every side: Side { @film.is_bare(side) == (old @film).is_bare(side) }
+  }
+
   ticks = (seconds / tension.longest_tick).ceil().to_int() else panic("the time isn't a number")
   for _ in 0..ticks { @tick(seconds / F64(ticks)) }
 }

@@ -1,6 +1,7 @@
 import ./film { HoopState }
 import ./hoops { Side }
 import ./profile { Profile }
+import ./words
 
 type WholeRadius = Int where 20 <= it <= 60
 type WholeGap = Int where 8 <= it <= 160
@@ -117,6 +118,30 @@ test "a piece that's left alone drains, and pops within a few minutes" {
   for _ in 0..2400 { bench.flow(:bubble, 0.05) }
   expect bench.latest == :drained(:bubble) and not bench.film.has(:bubble)
   expect bench.states() == (:capped, :capped)
+}
+
+fn Bench.thin(edit self, piece: Piece, thickness: F64) {
+  edit liquid = @film.liquid_of(piece) else panic("there's no such piece")
+  liquid.thickness.cells.fill(thickness)
+}
+
+test "as time passes, every kind of piece drains and pops, and the others stay" {
+  set_time_limit(120s)
+  piece = each(Piece.sleeve, :left_skin, :right_skin, :bubble)
+  var bench = opened()
+  if piece != :sleeve { bench.slide_to(90.0) }
+  others = Piece.all.filter(other => other != piece and bench.film.has(other))
+
+  bench.advance(0.05)
+
+  // Losing 1.4% a second, it has under 3 seconds until it's down to 45 nm.
+  bench.thin(piece, 46.8)
+  for _ in 0..20 { bench.advance(0.05) }
+  expect bench.film.has(piece)
+  for _ in 0..45 { bench.advance(0.05) }
+  expect bench.latest == :drained(piece)
+    and Piece.all.filter(other => bench.film.has(other)) == others
+  expect words.caption(bench).0 == "The {piece.label} drained away."
 }
 
 type Step =

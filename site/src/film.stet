@@ -32,9 +32,20 @@ pub fn Film.has(self, piece: Piece) -> Bool {
 }
 
 pub fn Film.state_of(self, side: Side) -> HoopState {
+  claim result == match self {
+    :joined(_) => :joined
+    :apart(remains) => if (if side == :left { remains.left } else { remains.right }) is none {
+      :bare
+    } else {
+      :capped
+    }
+  }
+
   if @has(:sleeve) { return :joined }
   if @has(if side == :left { :left_skin } else { :right_skin }) { :capped } else { :bare }
 }
+
+pub spec fn Film.is_bare(self, side: Side) -> Bool { @state_of(side) == :bare }
 
 pub spec fn Film.is_gone(self) -> Bool {
   every piece: Piece { not @has(piece) }

@@ -1,5 +1,6 @@
 // The README's rules, in the words that the claims use. Each number is written out again here, and
 // not imported, so that a slip in one of the code's constants can't change the rule along with it.
+import ./grid { Grid }
 import ./hoops { Hoops }
 import ./profile { Profile }
 
@@ -15,3 +16,6 @@ pub spec fn is_swollen(shape: Profile, hoops: Hoops) -> Bool {
 
 // A bubble is from 7 to 14 mm across, which is enough to see and to touch.
 pub spec fn is_tiny(radius: F64) -> Bool { 3.5 <= radius <= 7.0 }
+
+// On average, the film is 45 nm thick or less.
+pub spec fn is_drained(thickness: Grid) -> Bool { thickness.average() <= 45.0 }
