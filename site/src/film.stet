@@ -103,6 +103,8 @@ pub fn Film.liquid_of(self, piece: Piece) -> edit Liquid? {
 }
 
 pub fn Film.shape_of(self, piece: Piece) -> Profile? {
+  claim (result is not none) == @has(piece)
+
   match self {
     :joined(sleeve) => if piece == :sleeve { sleeve.shape } else { none }
     :apart(remains) => match piece {

@@ -23,7 +23,20 @@ pub data Tile { piece: Piece, first: Int, depth: F64 }
 // The tiles are in order, from the farthest to the nearest.
 pub data Mesh { corners: List<Corner> = [], tiles: List<Tile> = [] }
 
+spec fn Mesh.tiles_of(self, piece: Piece) -> Int { @tiles.count(tile => tile.piece == piece) }
+
+spec fn Mesh.has_gained(self, before: Mesh, piece: Piece, tiles: Int) -> Bool {
+  every other: Piece {
+    @tiles_of(other) == before.tiles_of(other) + if other == piece { tiles } else { 0 }
+  }
+}
+
 pub fn Mesh.of(film: Film, camera: Camera) -> Mesh {
+  // Each piece of film has a full set of tiles, and a piece that has gone has none.
+  claim every piece: Piece {
+    result.tiles_of(piece) == if film.has(piece) { segments * slices } else { 0 }
+  }
+
   var mesh = Mesh {}
   for piece in Piece.all {
     shape = film.shape_of(piece) else continue
@@ -54,8 +67,14 @@ fn spin(shape: Profile, center: Vector, layout: Layout, lens: Lens) -> List<Corn
 }
 
 fn Mesh.add(edit self, piece: Piece, corners: [Corner]) {
+  claim @has_gained(old self, piece, segments * slices)
+
   for ring in 0..segments {
+    invariant @has_gained(old self, piece, ring * slices)
+
     for slice in 0..slices {
+      invariant @has_gained(old self, piece, ring * slices + slice)
+
       at = ring * (slices + 1) + slice
       depth = (corners[at].depth + corners[at + slices + 2].depth) / 2.0
       @tiles.push(Tile { piece, first: @corners.size + at, depth })
@@ -88,6 +107,13 @@ pub fn Spot.degrees(self) -> F64 { min(@facing, 1.0).acos().to_degrees() }
 
 // Every layer of film behind a point on the screen, with the nearest first.
 pub fn Mesh.spots_at(self, film: Film, point: Point) -> List<Spot> {
+  // A finger only finds film that's there, and reads the thickness that it has at that spot.
+  claim every spot in result {
+    film.has(spot.piece)
+      and film.liquid_of(spot.piece) is some(liquid)
+      and identical(spot.thickness, liquid.thickness.sample(spot.place))
+  }
+
   var spots = List<Spot>()
   for tile in reverse @tiles {
     for half in @halves(tile) {
