@@ -1,5 +1,10 @@
-import ./hoops { Hoops }
+import ./bubble { Bubble }
+import ./film { Piece, Remains }
+import ./hoops { Hoops, Side }
+import ./profile { Node, Profile, rim }
+import ./skin { Skin }
 import ./sleeve { Sleeve }
+import ./space { Vector }
 
 // From here a millimeter is one pixel, and the hoops' axis is 91 pixels down.
 const front = Camera { width: 230.0, height: 200.0, yaw: 0.0, pitch: 0.0 }
@@ -30,6 +35,28 @@ fn collapsing(has_snapped: Bool) -> Film {
   if has_snapped { Film.snapped(sleeve, hoops) } else { :joined(sleeve) }
 }
 
+// Flat skins of 300 nm on the left and 500 on the right, and a round bubble of 700 above them.
+fn at_rest() -> Film {
+  hoops = Hoops { gap: 120.0, left: 40.0, right: 25.0 }
+  skins = Side.all.map(side => Skin {
+    ..Skin.cut_from(Sleeve(hoops), hoops, side),
+    shape: Profile.along([rim(hoops, side), Node { x: hoops.x(side) }]),
+  })
+
+  bubble = Bubble {
+    ..Bubble.pinched_from(Sleeve(hoops), hoops),
+    center: Vector { y: 55.0 },
+    age: 60.0,
+  }
+
+  var film = Film.apart(Remains { left: skins[0], right: skins[1], bubble })
+  for (piece, thickness) in [(Piece.left_skin, 300.0), (:right_skin, 500.0), (:bubble, 700.0)] {
+    if edit film.liquid_of(piece) is some(liquid) { liquid.thickness.cells.fill(thickness) }
+  }
+
+  film
+}
+
 test "a tube is drawn where perspective puts it, with no holes" {
   picture = Picture.of(tube(), front) else panic("there's no picture")
 
@@ -47,6 +74,35 @@ test "a point finds the near side of a tube first, with its thickness and angle"
   spots = Mesh.of(tube(), front).spots_at(tube(), Point { x: 115.3, y: 66.0 })
   expect spots.size == 2 and spots.all(spot => spot.facing.is_near(0.866, 0.005))
   expect spots[0].thickness.is_near(426.3, 0.5) and spots[1].thickness.is_near(906.2, 0.5)
+}
+
+test "a point on a skin finds that skin, with its own thickness and the true angle to the eye" {
+  (film, camera) = (at_rest(), Camera { ..front, yaw: each(-0.8, 0.4), pitch: 0.3 })
+  mesh = Mesh.of(film, camera)
+  for (piece, x, thickness) in [(Piece.left_skin, -60.0, 300.0), (:right_skin, 60.0, 500.0)] {
+    for place in [Vector { x, y: 21.0, z: 3.0 }, Vector { x, y: -7.0, z: -16.0 }] {
+      [spot] = mesh.spots_at(film, camera.lens().project(place)) else panic("it isn't one layer")
+      to_eye = camera.lens().eye - place
+      expect spot.piece == piece and spot.thickness == thickness
+      expect spot.facing.is_near(to_eye.x.abs() / to_eye.length(), 0.001)
+    }
+  }
+}
+
+test "the bubble is drawn where it is and at its size, and is seen more aslant toward its edge" {
+  var film = at_rest()
+  film.remove(:left_skin)
+  film.remove(:right_skin)
+
+  // At four pixels to a millimeter, it's 34 across, and its middle is 256 above the screen's.
+  camera = front.at_density(4.0)
+  picture = Picture.of(film, camera) else panic("there's no picture")
+  expect (picture.left, picture.top, picture.width, picture.height) == (443, 127, 34, 34)
+  for (aside, facing) in [(0.3, 1.0), (10.2, 0.8), (13.6, 0.6)] {
+    spots = Mesh.of(film, camera).spots_at(film, Point { x: 460.0 + aside, y: 144.0 })
+    expect spots.size == 2
+    expect spots.all(spot => spot.piece == :bubble and spot.facing.is_near(facing, 0.01))
+  }
 }
 
 test "each pixel's color comes from the thickness and angle of its layers, and from nothing else" {
