@@ -1,5 +1,5 @@
-import test_tabs { BrowserTab, css, wait }
-import ./visit { headline, is_drawn, on_stage, open_bench, point_at, stage, states }
+import test_tabs { css, wait }
+import ./visit { headline, is_drawn, on_stage, open_bench, point_at, poke, stage, states }
 
 with test_tabs
 
@@ -60,12 +60,6 @@ test "dragging the backdrop turns the view, and leaves the hoops alone" {
   tab.pointer_up()
   wait(100ms)
   expect not is_drawn(tab, 40.0, 0.0) and tab.value("Gap") == "58"
-}
-
-fn poke(tab: BrowserTab, x: F64, y: F64) {
-  point_at(tab, x, y)
-  tab.pointer_down()
-  tab.pointer_up()
 }
 
 test "a wet finger changes the colors and pops nothing, and a dry one pops the sleeve" {

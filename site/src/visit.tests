@@ -36,6 +36,12 @@ pub fn point_at(tab: BrowserTab, x: F64, y: F64, z: F64 = 0.0) {
   tab.point_at(stage, left, top)
 }
 
+pub fn poke(tab: BrowserTab, x: F64, y: F64) {
+  point_at(tab, x, y)
+  tab.pointer_down()
+  tab.pointer_up()
+}
+
 pub fn is_drawn(tab: BrowserTab, x: F64, y: F64, z: F64 = 0.0) -> Bool {
   (left, top) = on_stage(tab, x, y, z: z)
   tab.color_at(stage, left, top) != TestColor { r: 7, g: 8, b: 13, a: 255 }
