@@ -1,6 +1,7 @@
 import icons { Icon }
 import site
 import widgets/tooltips
+import ./bench { Bench }
 import ./hand
 import ./keys
 import ./lab
@@ -10,6 +11,10 @@ import ./stage { Stage }
 import ./words
 
 const config = site.Config { base: "./", wasm: ["site/src/engine"] }
+
+// The film can only be touched by way of the two functions that ask which finger it is.
+claim never uses Bench.pop except [lab.pop]
+claim never uses Bench.stir except [lab.stir]
 
 view Page() {
   <main class="dark" on.keydown={keys.press(event)}>

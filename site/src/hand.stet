@@ -96,6 +96,8 @@ fn pull(side: Side, slide: F64) {
 }
 
 fn stir(from: Point, to: Point) {
+  proved require @finger == :wet
+
   (some(start), some(end)) = (spot_at(from), spot_at(to)) else return
 
   // A finger that slips off one layer onto another hasn't touched the film between the two.

@@ -2,6 +2,7 @@
 import ./bench { Bench, Breath }
 import ./film { Piece }
 import ./grid { Place }
+import ./hand
 import ./hoops { Hoops, Side }
 import ./pace
 
@@ -34,8 +35,19 @@ pub fn set_radius(side: Side, radius: F64) {
 
 pub fn set_lids(are_on: Bool) { act((edit it) => it.set_lids(are_on)) }
 pub fn pump(breath: Breath) { act((edit it) => it.pump(breath)) }
-pub fn stir(piece: Piece, from: Place?, to: Place) { act((edit it) => it.stir(piece, from, to)) }
-pub fn pop(piece: Piece, at: Place) { act((edit it) => it.pop(piece, at: at)) }
+
+// Whichever pointer or key does it, only a wet finger stirs the film, and only a dry one pops it.
+pub fn stir(piece: Piece, from: Place?, to: Place) {
+  proved require hand.finger == :wet
+
+  act((edit it) => it.stir(piece, from, to))
+}
+
+pub fn pop(piece: Piece, at: Place) {
+  proved require hand.finger == :dry
+
+  act((edit it) => it.pop(piece, at: at))
+}
 
 // Whatever is done to the bench ends a pause, or it would seem to have done nothing.
 fn act(change: fn(edit Bench)) {
