@@ -110,6 +110,28 @@ test "a pause freezes a collapse, and trapping the air then saves the sleeve" {
   expect tab.attribute("Pause", "aria-pressed") == "false" and states(tab) == "joined joined"
 }
 
+test "whatever is done to the bench ends a pause" {
+  set_time_limit(120s)
+  tab = open_bench(settling: 200ms)
+  for control in [
+    "Gap", "Left hoop", "Right hoop", "Puff in", "Sip out", "Trap the air", "Dip again",
+    "Wet finger", "Dry finger",
+  ] {
+    tab.click("Pause")
+    expect tab.attribute("Pause", "aria-pressed") == "true"
+    match control {
+      "Gap" | "Left hoop" | "Right hoop" => tab.type(control, "50")
+      "Wet finger" | "Dry finger" => {
+        tab.click(control)
+        tab.press("t")
+      }
+      else => tab.click(control)
+    }
+
+    expect tab.attribute("Pause", "aria-pressed") == "false"
+  }
+}
+
 test "slow motion draws a collapse out" {
   set_time_limit(120s)
   tab = open_bench()

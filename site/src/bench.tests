@@ -1,5 +1,7 @@
+import math { pi }
 import ./film { HoopState }
 import ./hoops { Side }
+import ./layout { Bearing }
 import ./profile { Profile }
 import ./words
 
@@ -103,10 +105,27 @@ test "a popped skin turns into mist where it was, which soon clears" {
   expect bench.droplets.is_empty()
 }
 
-test "popping what isn't there changes nothing" {
+test "popping or stirring what isn't there changes nothing" {
   var bench = opened()
   bench.pop(:bubble)
+  bench.stir(:left_skin, none, Place {})
   expect bench == opened()
+}
+
+test "a wet finger's touch or stroke tops up the piece that it's on, and no other" {
+  touched = each(Piece.sleeve, :left_skin, :right_skin, :bubble)
+  var before = opened()
+  if touched != :sleeve { before.slide_to(90.0) }
+  layout = before.film.liquid_of(touched)?.layout else panic("there's no such piece")
+  from = if each(false, true) { layout.place(0.4, Bearing(0.3)) } else { none }
+
+  var bench = copy before
+  bench.stir(touched, from, layout.place(0.6, Bearing(0.2)))
+  for piece in Piece.all {
+    (some(was), some(now)) =
+      (before.film.liquid_of(piece), bench.film.liquid_of(piece)) else continue
+    expect if piece == touched { now.average() > was.average() } else { now == was }
+  }
 }
 
 test "a piece that's left alone drains, and pops within a few minutes" {
@@ -166,13 +185,22 @@ fn Bench.perform(edit self, step: Step) {
   }
 }
 
-test "however it's handled, the film never blows up, and skins end up flat" (steps: Steps) {
+// The air in a sleeve with straight sides, which neither bulges nor has a waist.
+fn straight_volume(hoops: Hoops) -> F64 {
+  pi / 3.0 * hoops.gap * (hoops.left.powi(2) + hoops.left * hoops.right + hoops.right.powi(2))
+}
+
+test "however it's handled, the film never blows up, only spare air bursts it, and skins end up flat" (
+  steps: Steps,
+) {
   set_time_limit(120s)
   var bench = Bench.dipped(Hoops {})
   for (step, tenths) in steps {
     bench.perform(step)
     for _ in 0..tenths * 5 {
+      air = bench.film.shape_of(:sleeve)?.volume()
       bench.move(0.02)
+      if air is some(held) and bench.latest == :burst { expect held > straight_volume(bench.hoops) }
       for shape in bench.shapes() {
         expect shape.nodes.all(node => node.x.abs() < 160.0 and 0.0 <= node.radius < 90.0)
       }
