@@ -25,6 +25,15 @@ test "an open sleeve settles into a catenoid" {
   }
 }
 
+test "a waist has closed at 2 mm across, wherever it is, and not at a hair more" {
+  var sleeve = Sleeve(Hoops {})
+  node = each(1, 20, 39)
+  sleeve.shape.nodes[node].radius = 1.001
+  expect not sleeve.has_closed()
+  sleeve.shape.nodes[node].radius = 1.0
+  expect sleeve.has_closed()
+}
+
 test "whatever the hoops' sizes, the waist holds just short of the catenoid's limit and closes just past it" {
   set_time_limit(120s)
   (left, right) = each((20.0, 20.0), (20.0, 60.0), (60.0, 20.0), (45.0, 33.0), (60.0, 60.0))
