@@ -70,8 +70,6 @@ fn Mesh.add(edit self, piece: Piece, corners: [Corner]) {
   claim @has_gained(old self, piece, segments * slices)
 
   for ring in 0..segments {
-    invariant @has_gained(old self, piece, ring * slices)
-
     for slice in 0..slices {
       invariant @has_gained(old self, piece, ring * slices + slice)
 
