@@ -21,30 +21,40 @@ With Node 22.15 or later:
 
 ## The rules that it keeps
 
+The proofs are about calls that return, and don't say that nothing panics. Indexes, and the limits on the gap and the hoops' sizes, are checked at run time wherever they aren't proved. A panic would stop the animation.
+
 ### The sleeve snaps when its computed waist closes, whatever the hoops' sizes
 
-A waist has closed when it's 2 mm across or less.
+A waist has closed when it's 2 mm across or less. A sleeve has swollen too far when it's over 160 mm across, or reaches over 9 mm outside the space between the hoops. The claims have their own copy of these numbers, in rules.stet, so a slip in the code's can't move them.
 
-- **Proved** (bench.stet): a step of the motion that closes the waist turns the sleeve into two skins and a bubble. A step that doesn't leaves it whole, unless it holds trapped air and bursts, which leaves nothing. The bench never holds a sleeve whose waist has closed.
-- **Only tested:** that the waist is computed well. An open sleeve settles into a catenoid. For five pairs of sizes, it holds at 98% of the catenoid's widest gap and closes at 102%, though the simulation is never told that limit. Trapped air keeps its volume, only too much of it bursts a sleeve, and skins end up flat.
+- **Proved** (bench.stet): a step of the motion that closes the waist turns the sleeve into two skins and a bubble. A step that doesn't bursts it, leaving nothing, exactly when it holds trapped air and has swollen too far. Otherwise it stays, with its computed shape and its air. The event that the page is given says which happened. The bench never holds a sleeve whose waist has closed.
+- **Proved** (bubble.stet, bench.stet): the bubble starts at the waist, at most a fifth as wide as the smaller hoop, and its size at rest is always from 7 to 14 mm across.
+- **Only tested:** that the waist is computed well, and that each frame takes its steps. An open sleeve settles into a catenoid. For five pairs of sizes, it holds at 98% of the catenoid's widest gap and closes at 102%, though the simulation is never told that limit. Trapped air keeps its volume, only too much of it swells a sleeve too far, and skins end up flat. The bubble wobbles, floats and is drawn at its size.
 
 ### Each hoop is bare, capped or joined to the other, with no scraps
 
 - **By its type** (film.stet), the film is either one sleeve, or at most one skin on each hoop and one bubble.
-- **Proved** (bench.stet): a sleeve's two edges always lie on the hoops, and a skin always reaches from its wire to the axis. A pop removes all of one piece and nothing else, and stirring removes nothing. As the hoops move, a sleeve only grows back when both are capped and touching.
-- **Only tested:** that a finger finds the piece that's under it, that the picture shows just the film that there is, and that the mist from a pop clears.
+- **Proved** (bench.stet):
+  - A sleeve's two edges always lie on the hoops, and a skin always reaches from its wire to the axis.
+  - Two skins join exactly when their hoops come together, with or without the bubble. Neither time nor motion puts film on a bare hoop.
+  - A pop removes all of one piece and nothing else. Stirring, pumping and using the lids remove nothing, and with the lids off, no motion of the hoops leaves one bare.
+  - A piece drains away exactly when its liquid has flowed down to an average of 45 nm or less, and takes no other with it.
+  - The latest event, which the caption reports, always fits the pieces that there are.
+- **Proved** (lab.stet, app.stet): only a dry finger pops the film, and only a wet one stirs it. This rests on Stet's experimental model of a page.
+- **Proved** (mesh.stet): the tiles that are painted and pointed at are a full set for each piece that there is, and none for any other.
+- **Only tested:** where those tiles land, and so that a finger finds the piece that's under it and the stage shows it. So are the hoops' glide, how fast the liquid drains, the caption's words, the lids, the red marks, the glow on a hoop, and that the mist from a pop shows and clears.
 
 ### Equal thickness at an equal viewing angle gives the same color
 
-- **By its signature,** `film_color` (optics.stet) depends on those two numbers alone.
-- **Proved** (picture.stet): blending leaves a layer's color exactly as it is if no film is behind it.
-- **Only tested:** that each pixel is given the right thickness and angle, that the stage, the reading and the chart agree, and that the colors come in Newton's order.
+- **Proved** (picture.stet): each pixel of the film's picture depends on the thickness and angle of the layers there, and on nothing else, such as which piece it is, where or when. A pixel with one layer is exactly `film_color` (optics.stet) of those two numbers, and one with none is clear. A layer's thickness is read from its own piece's liquid.
+- **Only tested:** that there's a picture and it takes in all of the film, which layers are at a pixel and in what order, and that each is given the right angle and the right spot in its liquid. The claims share that geometry with the code (mesh.stet, outline.stet, grid.stet). It's also only tested that `film_color` follows Snell's law and Newton's order, and that the stage, the reading and the chart agree.
 
-The rule is about each layer of film. Film is clear, so a second layer, a wire or a lid in the same line of sight adds its own light.
+The rule is about each layer of film, and the proof stops at the picture, which the browser then scales and adds to the backdrop. Film is clear, so a second layer, a wire or a lid in the same line of sight adds its own light.
 
 ## Choices that the brief left open
 
 - A hoop can't be both capped and joined, so air is trapped by lids and not by skins. They come off when the sleeve goes.
+- Skins join at the moment when their hoops meet, and the new sleeve takes in the bubble. So a sleeve that's sipped shut on touching hoops stays snapped until they part and meet again.
 - Too much trapped air bursts a sleeve, and any film that's left alone pops within a few minutes.
 - The red marks are the limit for a sleeve at rest. A hard tug can snap one just short of them.
 - The film moves more slowly than a real one, and time slows further for the snap. It stays round about the hoops' axis, so it doesn't sag.
@@ -57,10 +67,10 @@ It's all in site/src.
 
 | Part | Files |
 |-|-|
-| The rules | bench, film, hoops |
+| The rules | bench, film, hoops, and rules, which has the numbers that the claims use |
 | The film's shape | profile, tension, sleeve, skin, bubble, catenoid, space |
 | The liquid in it | liquid, current, layout, grid, scatter |
-| Its picture | optics, camera, mesh, picture, spray, and engine, which runs the heavy work as Wasm |
+| Its picture | optics, camera, mesh, outline, picture, spray, and engine, which runs the heavy work as Wasm |
 | The canvas | stage, scene, hardware, stand, detail |
 | The page's state | lab, pace, hand, keys, noises |
 | Its views | app, panel, waist_chart, color_chart, words |
