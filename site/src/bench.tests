@@ -52,6 +52,16 @@ test "sipping the air away closes the waist, whatever the hoops" (
   expect bench.latest == :snapped and bench.states() == (:capped, :capped)
 }
 
+test "three sips on touching hoops take only their share of the air, and the sleeve stays" {
+  var bench = opened(sizes: Hoops { left: 60.0, right: 60.0 })
+  bench.slide_to(8.0)
+  for _ in 0..3 { bench.pump(:sip) }
+  bench.move(8.0)
+
+  // It held just under π × 60² × 8 cubic millimeters, and each sip divides that by 1.2.
+  expect words.figures(bench)[1].value == "52 mL"
+}
+
 test "too much air bursts the sleeve, and leaves nothing" (left: WholeRadius, right: WholeRadius) {
   var bench = opened(sizes: Hoops { left: F64(left), right: F64(right) })
   for _ in 0..30 { bench.pump(:puff) }
