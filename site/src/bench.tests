@@ -7,6 +7,8 @@ import ./words
 
 type WholeRadius = Int where 20 <= it <= 60
 type WholeGap = Int where 8 <= it <= 160
+type ShortGap = Int where 8 <= it <= 24
+type Sips = Int where 1 <= it <= 12
 
 fn opened(sizes: Hoops = Hoops {}) -> Bench {
   var bench = Bench.dipped(sizes)
@@ -60,6 +62,49 @@ test "three sips on touching hoops take only their share of the air, and the sle
 
   // It held just under π × 60² × 8 cubic millimeters, and each sip divides that by 1.2.
   expect words.figures(bench)[1].value == "52 mL"
+}
+
+// The air in a sealed sleeve, less the air that it's meant to hold once the pump has finished.
+fn Bench.spare_air(self) -> F64? {
+  :joined(sleeve) = @film else return none
+  sleeve.shape.volume() - (try sleeve.trapped)
+}
+
+// Moves on by a frame, in which only the pump may change the air that's trapped.
+fn Bench.move_without_leaking(edit self) {
+  (before, air) = (@spare_air(), @film.shape_of(:sleeve)?.volume())
+  @move(0.02)
+  (some(was), some(now), some(held)) = (before, @spare_air(), air) else return
+  expect now.abs() <= was.abs() + 0.001 * held.abs()
+}
+
+test "a sipped sleeve stays between the lids, holds the air that's left, and snaps only if that's little" (
+  left: WholeRadius,
+  right: WholeRadius,
+  gap: ShortGap,
+  sips: Sips,
+) {
+  set_time_limit(120s)
+  sizes = Hoops { left: F64(left), right: F64(right) }
+  var bench = Bench.dipped(sizes)
+  bench.aim(sizes.with_gap(F64(gap)))
+  bench.move(0.6)
+  var left_over = bench.film.shape_of(:sleeve)?.volume() else panic("the sleeve has gone")
+  for _ in 0..sips {
+    bench.pump(:sip)
+    left_over /= 1.2
+  }
+
+  for _ in 0..120 { bench.move_without_leaking() }
+  if bench.film.shape_of(:sleeve) is some(shape) {
+    expect (shape.volume() / left_over).is_near(1.0, 0.001)
+    expect shape.nodes.all(
+      node => node.radius >= F64(min(left, right)) or node.x.abs() <= F64(gap) / 2.0
+    )
+  } else {
+    // A drum of air that's twice as wide as it's long is far from pinching off.
+    expect bench.latest == :snapped and left_over < pi * F64(gap).powi(3)
+  }
 }
 
 test "too much air bursts the sleeve, and leaves nothing" (left: WholeRadius, right: WholeRadius) {
@@ -200,7 +245,7 @@ fn straight_volume(hoops: Hoops) -> F64 {
   pi / 3.0 * hoops.gap * (hoops.left.powi(2) + hoops.left * hoops.right + hoops.right.powi(2))
 }
 
-test "however it's handled, the film never blows up, only spare air bursts it, and skins end up flat" (
+test "however it's handled, the film never blows up or leaks, only spare air bursts it, and skins end up flat" (
   steps: Steps,
 ) {
   set_time_limit(120s)
@@ -209,7 +254,7 @@ test "however it's handled, the film never blows up, only spare air bursts it, a
     bench.perform(step)
     for _ in 0..tenths * 5 {
       air = bench.film.shape_of(:sleeve)?.volume()
-      bench.move(0.02)
+      bench.move_without_leaking()
       if air is some(held) and bench.latest == :burst { expect held > straight_volume(bench.hoops) }
       for shape in bench.shapes() {
         expect shape.nodes.all(node => node.x.abs() < 160.0 and 0.0 <= node.radius < 90.0)
