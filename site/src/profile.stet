@@ -101,6 +101,23 @@ pub fn Profile.volume(self) -> F64 {
   volume
 }
 
+// Where along the axis the lid is that a node has reached, if flat lids close both ends.
+pub fn Profile.lid_at(self, node: Node) -> F64? {
+  (left, right) = (@first(), @last())
+  if node.radius < left.radius and node.x <= left.x { return left.x }
+  if node.radius < right.radius and node.x >= right.x { return right.x }
+  none
+}
+
+// A sleeve that's sucked in lies against the lids, which stop it, and can't pass through them.
+pub fn Profile.rest_on_lids(edit self) {
+  for i in 1..segments {
+    node = @nodes[i]
+    x = @lid_at(node) else continue
+    @nodes[i] = Node { ..node, x, speed: max(node.speed, 0.0) }
+  }
+}
+
 // The narrowest node between the two ends.
 pub fn Profile.waist_index(self) -> Int {
   claim 0 < result < segments

@@ -84,7 +84,6 @@ pub fn Sleeve.next_shape(self, hoops: Hoops, seconds: F64) -> Profile {
   tension.coast(edit shape, seconds)
   if @trapped is some(wanted) {
     air = @shape.volume()
-    keep_off_lids(edit shape, hoops)
     tension.hold_volume(
       edit shape,
       air + (wanted - air).clamp(-air / 3.0, air / 3.0) * pump_rate * seconds,
@@ -102,12 +101,4 @@ fn carried(shape: Profile, hoops: Hoops) -> Profile {
   var moved = shape
   for i in 0..=segments { moved.nodes[i] += left + (right - left) * share_at(i) }
   moved
-}
-
-// A sleeve that's sucked in lies against the lids, and can't pass through them.
-fn keep_off_lids(edit shape: Profile, hoops: Hoops) {
-  for edit node in shape.nodes {
-    if node.radius < hoops.left { node.x = max(node.x, hoops.x(:left)) }
-    if node.radius < hoops.right { node.x = min(node.x, hoops.x(:right)) }
-  }
 }

@@ -16,6 +16,10 @@ const top_speed = 700.0
 // The pull of a ring grows without limit as it closes, so no node comes nearer the axis than this.
 const thinnest_thread = 0.3
 
+// Trapped air is held to within this share of its volume, or as near as this many rounds can get.
+const tolerance = 1e-6
+const most_rounds = 8
+
 // Changes the nodes' speeds. `drag` is the share of its speed that the air takes in a second.
 pub fn pull(edit shape: Profile, drag: F64, seconds: F64) {
   var earlier_speed = 0.0
@@ -66,16 +70,23 @@ fn pushed(shape: Profile, distance: fn(Node) -> F64) -> Profile {
   moved
 }
 
-// Trapped air presses equally on all of the film, just hard enough to keep its volume.
+// Trapped air presses equally on all of the film, just hard enough to keep its volume. Film that
+// lies on a lid can't give way, and each push may bring more onto one, so this takes a few rounds.
 pub fn hold_volume(edit shape: Profile, volume: F64) {
-  var area = 0.0, outflow = 0.0
-  for i in 1..segments {
-    ring = tau * shape.nodes[i].radius * shape.nodes[i - 1].distance_to(shape.nodes[i + 1]) / 2.0
-    area += ring
-    outflow += ring * shape.nodes[i].speed
-  }
+  shape.rest_on_lids()
+  for _ in 0..most_rounds {
+    var area = 0.0, outflow = 0.0
+    for i in 1..segments {
+      if shape.lid_at(shape.nodes[i]) is not none { continue }
+      ring = tau * shape.nodes[i].radius * shape.nodes[i - 1].distance_to(shape.nodes[i + 1]) / 2.0
+      area += ring
+      outflow += ring * shape.nodes[i].speed
+    }
 
-  for i in 1..segments { shape.nodes[i].speed -= outflow / area }
-  swell = (volume - shape.volume()) / area
-  shape = pushed(shape, _ => swell)
+    for i in 1..segments { shape.nodes[i].speed -= outflow / area }
+    swell = (volume - shape.volume()) / area
+    shape = pushed(shape, node => if shape.lid_at(node) is none { swell } else { 0.0 })
+    shape.rest_on_lids()
+    if shape.volume().is_near(volume, tolerance * volume) { return }
+  }
 }
