@@ -218,6 +218,15 @@ test "as time passes, every kind of piece drains and pops, and the others stay" 
   expect words.caption(bench).0 == "The {piece.label} drained away."
 }
 
+test "a sleeve that has drained to silver still snaps into two skins and a bubble" {
+  var bench = opened()
+  bench.advance(0.05)
+  bench.thin(:sleeve, 80.0)
+  bench.aim(bench.wanted.with_gap(100.0))
+  while bench.film.has(:sleeve) { bench.advance(0.05) }
+  expect words.caption(bench).0 == "Snap! Two flat skins and a tiny bubble."
+}
+
 type Step =
   | slide(WholeGap)
   | resize(Side, WholeRadius)
