@@ -124,6 +124,12 @@ pub fn Bench.advance(edit self, seconds: F64) {
     }
   }
 
+  // A snap is always seen. A frame that takes the sleeve away leaves both skins and the bubble to
+  // be drawn, unless the sleeve itself burst or drained.
+  claim if (old @film).has(:sleeve) and not @film.has(:sleeve) and seconds <= 1.0 {
+    @latest is :snapped | :burst | :drained(:sleeve)
+  }
+
   @move(seconds)
   for piece in Piece.all { @flow(piece, seconds) }
   spray.fall(edit @droplets, seconds)

@@ -227,6 +227,18 @@ test "a sleeve that has drained to silver still snaps into two skins and a bubbl
   expect words.caption(bench).0 == "Snap! Two flat skins and a tiny bubble."
 }
 
+test "however thin a sleeve is when it snaps, its three pieces last until they've settled" {
+  set_time_limit(120s)
+  (left, right) = each((20.0, 20.0), (60.0, 25.0))
+  var bench = opened(sizes: Hoops { left, right })
+  bench.advance(0.05)
+  bench.thin(:sleeve, each(5.0, 46.0, 80.0))
+  bench.aim(bench.wanted.with_gap(100.0))
+  while bench.film.has(:sleeve) { bench.move(0.005) }
+  for _ in 0..58 { bench.advance(0.05) }
+  expect bench.latest == :snapped
+}
+
 type Step =
   | slide(WholeGap)
   | resize(Side, WholeRadius)
