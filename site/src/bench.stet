@@ -139,17 +139,29 @@ fn Bench.flow(edit self, piece: Piece, seconds: F64) {
   // A piece goes exactly when its liquid has drained, and takes no other with it.
   spec has_drained = (old @film).shape_of(piece) is some(before)
     and (old @film).liquid_of(piece) is some(held)
-    and is_drained(engine.flowed(held, before.area(), seconds).thickness)
+    and is_drained(engine.flowed(held, before.area(), seconds))
   claim every other: Piece {
     @film.has(other) == ((old @film).has(other) and not (other == piece and has_drained))
   }
 
   claim @latest == if has_drained { :drained(piece) } else { old @latest }
 
+  // A new piece gets through its first frame, and no piece is aged by another's flow.
+  claim if (old @film).is_new(piece) and seconds <= 1.0 { not has_drained }
+  claim every other: Piece {
+    if other != piece and (old @film).is_new(other) { @film.is_new(other) }
+  }
+
   shape = @film.shape_of(piece) else return
   edit liquid = @film.liquid_of(piece) else return
   liquid = engine.flowed(copy liquid, shape.area(), seconds)
   if liquid.has_drained() { @lose(piece, :drained(piece)) }
+}
+
+spec fn Bench.has_sleeve_or_just_lost_it(self) -> Bool {
+  @film.has(:sleeve)
+    or @latest == :burst
+    or (@latest == :snapped and every piece: Piece { @film.is_new(piece) })
 }
 
 // Moves the hoops and the film's shape on by `seconds`.
@@ -162,6 +174,9 @@ pub fn Bench.move(edit self, seconds: F64) {
   claim if not (old self).is_sealed() {
     every side: Side { @film.is_bare(side) == (old @film).is_bare(side) }
   }
+
+  // The pieces that a snap makes have all of their time ahead of them.
+  claim if (old @film).has(:sleeve) { @has_sleeve_or_just_lost_it() }
 
   ticks = (seconds / tension.longest_tick).ceil().to_int() else panic("the time isn't a number")
   for _ in 0..ticks { @tick(seconds / F64(ticks)) }
@@ -197,6 +212,9 @@ fn Bench.tick(edit self, seconds: F64) {
       @latest == old @latest and @film.has_same_pieces(old @film)
     }
   }
+
+  // Only the liquid's flow ages a piece.
+  claim if (old self).has_sleeve_or_just_lost_it() { @has_sleeve_or_just_lost_it() }
 
   were_touching = @hoops.are_touching()
   @hoops = @hoops.toward(@wanted, seconds)

@@ -206,7 +206,8 @@ test "as time passes, every kind of piece drains and pops, and the others stay" 
   if piece != :sleeve { bench.slide_to(90.0) }
   others = Piece.all.filter(other => other != piece and bench.film.has(other))
 
-  bench.advance(0.05)
+  // Until it's 3 seconds old, it would stay however thin it was.
+  for _ in 0..61 { bench.advance(0.05) }
 
   // Losing 1.4% a second, it has under 3 seconds until it's down to 45 nm.
   bench.thin(piece, 46.8)

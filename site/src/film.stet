@@ -55,6 +55,11 @@ pub spec fn Film.has_same_pieces(self, other: Film) -> Bool {
   every piece: Piece { @has(piece) == other.has(piece) }
 }
 
+// No time has passed for this piece's liquid, if there is such a piece.
+pub spec fn Film.is_new(self, piece: Piece) -> Bool {
+  if @liquid_of(piece) is some(liquid) { liquid.age == 0.0 } else { true }
+}
+
 // Every edge of the film lies on a hoop.
 pub spec fn Film.hangs_on(self, hoops: Hoops) -> Bool {
   match self {

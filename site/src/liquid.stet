@@ -9,8 +9,10 @@ import ./scatter { scatter }
 // Two layers of soap, with nothing left between them.
 const thinnest = 5.0
 
-// A film whose average thickness falls to this pops by itself.
+// A film whose average thickness falls to this pops by itself, once it's this many seconds old. An
+// old sleeve snaps into pieces that are thinner still, and they need that long to be seen.
 const drained_thickness = 45.0
+const shortest_life = 3.0
 const fresh_thickness = 880.0
 
 // Each second, this share of the liquid drips off the hoops.
@@ -65,10 +67,15 @@ fn Liquid.filled_by(layout: Layout, area: F64, thickness_at: fn(Place) -> F64) -
 }
 
 pub fn Liquid.average(self) -> F64 { @thickness.average() }
-pub fn Liquid.has_drained(self) -> Bool { @average() <= drained_thickness }
+
+pub fn Liquid.has_drained(self) -> Bool {
+  @age >= shortest_life and @average() <= drained_thickness
+}
 
 // Lets `seconds` pass, by the end of which the film has this area.
 pub fn Liquid.flow(edit self, area: F64, seconds: F64) {
+  claim if old @age == 0.0 and seconds <= 1.0 { @age <= 1.0 }
+
   @drain((@area / area).pow(thinning_power) * (1.0 - drip_rate * seconds), seconds)
   @area = area
   @disturb(seconds)

@@ -1,7 +1,7 @@
 // The README's rules, in the words that the claims use. Each number is written out again here, and
 // not imported, so that a slip in one of the code's constants can't change the rule along with it.
-import ./grid { Grid }
 import ./hoops { Hoops }
+import ./liquid { Liquid }
 import ./profile { Profile }
 
 // Somewhere, the sleeve is 2 mm across or less.
@@ -17,5 +17,7 @@ pub spec fn is_swollen(shape: Profile, hoops: Hoops) -> Bool {
 // A bubble is from 7 to 14 mm across, which is enough to see and to touch.
 pub spec fn is_tiny(radius: F64) -> Bool { 3.5 <= radius <= 7.0 }
 
-// On average, the film is 45 nm thick or less.
-pub spec fn is_drained(thickness: Grid) -> Bool { thickness.average() <= 45.0 }
+// The film has lasted for 3 seconds, and on average it's 45 nm thick or less.
+pub spec fn is_drained(liquid: Liquid) -> Bool {
+  liquid.age >= 3.0 and liquid.thickness.average() <= 45.0
+}
