@@ -77,6 +77,12 @@ test "a finger drags the film the way that it goes, even across a sleeve's seam"
   expect liquid.thickness.at(48, 140) > 850.0 and liquid.thickness.at(48, 150) < 150.0
 }
 
+test "a stroke along the top of a skin doesn't stir its bottom" {
+  var liquid = even(:disc)
+  liquid.stir(Layout.disc.place(0.05, Bearing(0.97)), Layout.disc.place(0.05, Bearing(0.03)))
+  expect liquid.current.spin.sample(Layout.disc.place(0.05, Bearing(0.5)) / 2.0) == 0.0
+}
+
 test "no amount of stirring makes a thickness that a film can't have" (strokes: [(u8, u8); 6]) {
   var liquid = even(:ball)
   var from = Place {}
