@@ -83,6 +83,34 @@ test "a stroke along the top of a skin doesn't stir its bottom" {
   expect liquid.current.spin.sample(Layout.disc.place(0.05, Bearing(0.5)) / 2.0) == 0.0
 }
 
+// Whether the film is unchanged more than `reach` cells from a place. `scale` is a cell's size.
+fn is_kept_beyond(before: Grid, after: Grid, scale: F64, place: Place, reach: F64) -> Bool {
+  for i, cell in after.cells {
+    here = Place.of(i % after.columns, i / after.columns) * scale
+    if (here - place).length() > reach and cell != before.cells[i] { return false }
+  }
+
+  true
+}
+
+test "wherever a finger touches a skin, it acts there and nowhere else" (along: u8, turns: u8) {
+  set_time_limit(120s)
+  before = even(:disc)
+  place = Layout.disc.place((F64(along) / 255.0).powi(3), Bearing(F64(turns) / 255.0))
+  var liquid = copy before
+  liquid.wet(place, 300.0)
+  liquid.stir(place + Place { column: 2.0 }, place)
+  expect liquid.thickness.sample(place) > 800.0 and liquid.current != before.current
+  expect is_kept_beyond(before.thickness, liquid.thickness, 1.0, place, 8.0)
+  expect is_kept_beyond(before.current.spin, liquid.current.spin, 2.0, place, 16.0)
+}
+
+test "a skin's plumes start only in its lower half" {
+  var liquid = even(:disc)
+  for number in 0..500 { liquid.feed_plume(number, 0.05) }
+  expect liquid.average() < 600.0 and liquid.thickness.cells[80 * 144..].all(cell => cell == 600.0)
+}
+
 test "no amount of stirring makes a thickness that a film can't have" (strokes: [(u8, u8); 6]) {
   var liquid = even(:ball)
   var from = Place {}
