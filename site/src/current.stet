@@ -90,10 +90,11 @@ pub fn Current.carry(self, pattern: Grid, seconds: F64) -> Grid {
 }
 
 // Sets an eddy turning. The place and the radius are on the liquid's grid.
-pub fn Current.twist(edit self, place: Place, radius: F64, spin: F64) {
+pub fn Current.twist(edit self, layout: Layout, place: Place, radius: F64, spin: F64) {
   @spin.dab(
     place / F64(coarseness),
     radius / F64(coarseness),
+    layout.wraps,
     (value, weight) => value + (spin - value) * weight,
   )
 }

@@ -67,11 +67,13 @@ inline fn Grid.curve_along(self, column: Int, row: Int, share: F64) -> F64 {
 }
 
 // Changes the cells within `radius` of a place. `change` gets a cell's value and its weight, which
-// falls smoothly from 1 at the middle to 0 at the edge.
-pub fn Grid.dab(edit self, center: Place, radius: F64, change: fn(F64, F64) -> F64) {
+// falls smoothly from 1 at the middle to 0 at the edge. It goes on across the seam only if the film
+// `wraps`.
+pub fn Grid.dab(edit self, center: Place, radius: F64, wraps: Bool, change: fn(F64, F64) -> F64) {
   (left, top, _) = locate(center - Place { column: radius, row: radius })
   (right, bottom, _) = locate(center + Place { column: radius, row: radius })
   for row in top..=bottom {
+    if not wraps and not (0 <= row < @rows) { continue }
     for column in max(left, 0)..min(right + 1, @columns) {
       distance = (Place.of(column, row) - center).length() / radius
       if distance >= 1.0 { continue }

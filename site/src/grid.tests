@@ -21,7 +21,7 @@ test "a sharp sample doesn't overshoot beside a step" {
 
 test "a dab reaches across the seam, and no further than its radius" {
   var dabbed = Grid.filled_by(6, 8, (_, _) => 0.0)
-  dabbed.dab(Place.of(0, 0), 2.0, (value, weight) => value + weight)
+  dabbed.dab(Place.of(0, 0), 2.0, true, (value, weight) => value + weight)
   expect dabbed.at(0, 0) == 1.0 and dabbed.at(0, 7) == 0.5625
   expect dabbed.cells.count(value => value > 0.0) == 6
 }

@@ -1,13 +1,13 @@
 // How each shape of film is laid out flat on a grid. A tube or a ball is unrolled, with its profile
-// along the columns and a full turn down the rows. A disc is seen face on.
+// along the columns and a full turn down the rows. A disc is seen face on, so its rows don't wrap.
 import math { tau }
 import ./grid { Place }
 import ./space { Vector }
 
-pub table Layout | columns: Int | rows: Int {
-  tube           | 96           | 288
-  disc           | 144          | 144
-  ball           | 24           | 48
+pub table Layout | columns: Int | rows: Int | wraps: Bool {
+  tube           | 96           | 288       | true
+  disc           | 144          | 144       | false
+  ball           | 24           | 48        | true
 }
 
 const disc_center = Place { column: 71.5, row: 71.5 }
@@ -53,10 +53,10 @@ pub fn Layout.bearing(self, place: Place) -> Bearing {
 // The shortest way from one place to another, which on a tube may cross the seam.
 pub fn Layout.way_between(self, from: Place, to: Place) -> Place {
   (way, turn) = (to - from, F64(@rows))
-  if self == :disc {
-    way
-  } else {
+  if @wraps {
     Place { ..way, row: way.row - turn * (way.row / turn).round() }
+  } else {
+    way
   }
 }
 

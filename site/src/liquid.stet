@@ -86,7 +86,12 @@ pub fn Liquid.flow(edit self, area: F64, seconds: F64) {
 
 // A wet finger leaves a drop, which is this much thicker at its middle than the film was.
 pub fn Liquid.wet(edit self, place: Place, drop: F64) {
-  @thickness.dab(place, fingertip, (value, weight) => min(value + drop * weight, thickest))
+  @thickness.dab(
+    place,
+    fingertip,
+    @layout.wraps,
+    (value, weight) => min(value + drop * weight, thickest),
+  )
 }
 
 // A moving finger drags the film with it, between two eddies that turn opposite ways.
@@ -98,8 +103,8 @@ pub fn Liquid.stir(edit self, from: Place, to: Place) {
     place = from + stroke * (F64(step) / F64(steps))
     aside = Place { column: -stroke.row, row: stroke.column } * (0.8 * fingertip / length)
     spin = min(6.0 + 5.0 * length, strongest_stir)
-    @current.twist(place + aside, 1.2 * fingertip, spin)
-    @current.twist(place - aside, 1.2 * fingertip, -spin)
+    @current.twist(@layout, place + aside, 1.2 * fingertip, spin)
+    @current.twist(@layout, place - aside, 1.2 * fingertip, -spin)
     @wet(place, wetness * length / F64(steps))
   }
 }
@@ -125,7 +130,8 @@ fn count_by(age: F64, rate: F64) -> Int { (age * rate).to_int_clamped() }
 fn Liquid.gust(edit self, number: Int) {
   (turns, along, size) = scatter(number)
   spin = if number % 2 == 0 { gust_spin } else { -gust_spin }
-  @current.twist(@layout.place(0.15 + 0.7 * along, Bearing(turns)), 14.0 + 16.0 * size, spin)
+  place = @layout.place(0.15 + 0.7 * along, Bearing(turns))
+  @current.twist(@layout, place, 14.0 + 16.0 * size, spin)
 }
 
 fn Liquid.feed_plume(edit self, number: Int, seconds: F64) {
@@ -136,7 +142,12 @@ fn Liquid.feed_plume(edit self, number: Int, seconds: F64) {
     if is_far_end { 1.0 - from_wire } else { from_wire },
     Bearing(0.27 + 0.46 * turns),
   )
-  @thickness.dab(place, 4.0 + 4.0 * size, (value, weight) => value * (1.0 - weight * seconds))
+  @thickness.dab(
+    place,
+    4.0 + 4.0 * size,
+    @layout.wraps,
+    (value, weight) => value * (1.0 - weight * seconds),
+  )
 }
 
 // Thins the whole film to the share that's `kept`, and lets it settle toward the bottom.

@@ -63,7 +63,8 @@ fn Liquid.height_of_patch(self) -> F64 {
 
 test "a thin patch floats up, on either side of a sleeve and on a skin" {
   var liquid = even(each(Layout.tube, :disc))
-  liquid.thickness.dab(liquid.layout.place(0.5, Bearing(each(0.25, 0.75))), 9.0, (_, _) => 100.0)
+  place = liquid.layout.place(0.5, Bearing(each(0.25, 0.75)))
+  liquid.thickness.dab(place, 9.0, liquid.layout.wraps, (_, _) => 100.0)
   expect liquid.height_of_patch().is_near(0.0, 0.01)
   liquid.rest(10)
   expect liquid.height_of_patch() > 0.1
