@@ -12,6 +12,19 @@ test "a sleeve that only flares is narrowest at its smaller hoop" {
   expect shown[0] == Figure { label: "Waist", value: "40 mm" } and shown[1].value == "44 mL"
 }
 
+test "a sleeve that recoils when its lids come off never holds less than no air" {
+  var bench = Bench.dipped(Hoops { left: 60.0, right: 20.0 })
+  bench.aim(bench.wanted.with_gap(22.0))
+  bench.move(2.0)
+  for _ in 0..5 { bench.pump(:puff) }
+  bench.move(2.0)
+  bench.set_lids(false)
+  for _ in 0..40 {
+    bench.move(0.01)
+    expect bench.film.has(:sleeve) and not figures(bench)[1].value.starts_with("-")
+  }
+}
+
 test "skins that were snapped apart on touching hoops join once those part and meet, as it says" {
   var bench = Bench.dipped(Hoops {})
   bench.aim(Hoops { gap: 8.0 })
