@@ -114,6 +114,26 @@ test "too much air bursts the sleeve, and leaves nothing" (left: WholeRadius, ri
   expect bench.latest == :burst and bench.states() == (:bare, :bare) and not bench.film.has(:bubble)
 }
 
+test "at any moment of a recoil, there's air in the sleeve, and lids that close trap what's shown" {
+  set_time_limit(120s)
+  (left, right) = each((20.0, 20.0), (60.0, 20.0), (30.0, 50.0))
+  var bench = Bench.dipped(Hoops { left, right })
+  bench.slide_to((each(0.5, 0.8) * catenoid.widest_gap(bench.hoops)).round())
+  for _ in 0..5 { bench.pump(:puff) }
+  bench.move(1.0)
+  expect bench.is_sealed()
+  bench.set_lids(false)
+  for _ in 0..30 {
+    bench.move(0.01)
+    var sealed = copy bench
+    sealed.set_lids(true)
+    :joined(sleeve) = sealed.film else break
+    expect sleeve.air() > 0.0
+    sealed.move(0.001)
+    if sealed.is_sealed() { expect words.figures(sealed)[1] == words.figures(bench)[1] }
+  }
+}
+
 test "lids hold a sleeve past its limit, and it snaps when they come off" {
   var bench = opened()
   bench.set_lids(true)
