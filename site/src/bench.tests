@@ -67,7 +67,7 @@ test "three sips on touching hoops take only their share of the air, and the sle
 // The air in a sealed sleeve, less the air that it's meant to hold once the pump has finished.
 fn Bench.spare_air(self) -> F64? {
   :joined(sleeve) = @film else return none
-  sleeve.shape.volume() - (try sleeve.trapped)
+  sleeve.air_inside() - (try sleeve.trapped)
 }
 
 // Moves on by a frame, in which only the pump may change the air that's trapped.

@@ -41,8 +41,16 @@ pub fn Sleeve.new(hoops: Hoops) -> Sleeve {
   Sleeve { shape, liquid: Liquid.fresh(shape.area()) }
 }
 
-// The air inside, counting any that's still being pumped in or out.
-pub fn Sleeve.air(self) -> F64 { @trapped else @shape.volume() }
+// The air that's inside now. An open sleeve can recoil out through a hoop, so this is what lids
+// would shut in.
+pub fn Sleeve.air_inside(self) -> F64 {
+  var shut = copy @shape
+  shut.rest_on_lids()
+  shut.volume()
+}
+
+// The same, counting any that's still being pumped in or out.
+pub fn Sleeve.air(self) -> F64 { @trapped else @air_inside() }
 
 // This counts the two ends, where a sleeve that bulges or flares is narrowest.
 pub fn Sleeve.narrowest_radius(self) -> F64 {
@@ -83,7 +91,7 @@ pub fn Sleeve.next_shape(self, hoops: Hoops, seconds: F64) -> Profile {
   tension.ruffle(edit shape, draft, @age, seconds)
   tension.coast(edit shape, seconds)
   if @trapped is some(wanted) {
-    air = @shape.volume()
+    air = @air_inside()
     tension.hold_volume(
       edit shape,
       air + (wanted - air).clamp(-air / 3.0, air / 3.0) * pump_rate * seconds,

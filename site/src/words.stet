@@ -80,7 +80,7 @@ pub fn figures(bench: Bench) -> List<Figure> {
   var width = Figure { label: "Waist" }
   var air = Figure { label: "Air inside" }
   if bench.film is :joined(sleeve) {
-    air.value = "{(sleeve.shape.volume() / 1000.0).to_fixed(0)} mL"
+    air.value = "{(sleeve.air_inside() / 1000.0).to_fixed(0)} mL"
     if is_bulging(sleeve, bench.hoops) {
       width = Figure { label: "Bulge", value: millimeters(2.0 * sleeve.shape.widest_radius()) }
     } else {
