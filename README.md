@@ -11,6 +11,7 @@ It's a web page that draws on a 2D canvas, written in Stet. Stet's pages are exp
 - **Touch the film.** A wet finger stirs it and tops it up, and a dry one pops it. Pointing at it measures it.
 - **Touch two skins together** to get a sleeve back, or dip again.
 - **Drag the backdrop** to look round. There are pause, slow motion and sound, and "Tips and keys" lists the shortcuts.
+- **With the keyboard,** tab to the bench. The arrow keys move a pointer, and the space bar is its button.
 
 With Node 22.15 or later:
 

@@ -55,6 +55,7 @@ h1 {
   user-select: none;
 }
 
+#stage:focus-visible { outline-offset: -4px }
 #stage.on-film.finger-wet { cursor: url(./wet-finger.svg) 14 14, pointer }
 #stage.on-film.finger-dry { cursor: pointer }
 #stage.on-hoop { cursor: grab }

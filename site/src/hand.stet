@@ -14,6 +14,12 @@ const turn_rate = 0.004
 // A pointer can take hold of a hoop from this many pixels away.
 const easy_reach = 18.0
 
+// An arrow key moves the keyboard's pointer this many millimeters, which can't skip the bubble.
+const key_step = 4.0
+
+// The keyboard's pointer has an id that no real one has.
+const keyboard = -2
+
 pub type Finger = wet | dry
 
 // A pointer keeps hold of what it first pressed, wherever it goes after that.
@@ -24,6 +30,9 @@ pub var camera = Camera { width: 1.0, height: 1.0 }
 pub var finger = Finger.wet
 var grips = Map<Int, Grip>()
 var pointer: Point? = none
+
+// Where the pointer is, if it was the keys that last moved it. The stage has to draw it then.
+pub var key_point: Point? = none
 
 // The gap that the hands have pulled to, before it's rounded or stopped by the ends of the rail.
 var pulled_gap = 0.0
@@ -54,11 +63,57 @@ fn spot_at(point: Point) -> Spot? { engine.nearest_spot(lab.bench.film, @camera,
 pub fn choose(chosen: Finger) { @finger = chosen }
 
 pub fn press(event: PointerEvent) {
-  if event.button != 0 { return }
-  point = Point { x: event.x, y: event.y }
+  if event.button == 0 { take_hold(event.id, Point { x: event.x, y: event.y }) }
+}
+
+pub fn move(event: PointerEvent) { slide(event.id, Point { x: event.x, y: event.y }) }
+pub fn release(event: PointerEvent) { @grips.swap_remove(event.id) }
+
+// A finger can't hover, so the spot that it last touched goes on being measured.
+pub fn leave(event: PointerEvent) {
+  if not event.touch or @pointed_at is not some(:film(_)) { @pointer = @key_point }
+}
+
+// The keyboard has a pointer too, so it can do all that a mouse can. The space bar is its button.
+pub fn press_key(event: KeyEvent) {
+  if event.ctrl or event.alt or event.meta { return }
+  point = @key_point else @camera.lens().center
+  match event.key {
+    "ArrowLeft" => nudge(point, Point { x: -1.0 })
+    "ArrowRight" => nudge(point, Point { x: 1.0 })
+    "ArrowUp" => nudge(point, Point { y: -1.0 })
+    "ArrowDown" => nudge(point, Point { y: 1.0 })
+    " " => if not event.repeat { take_hold(keyboard, point) }
+    else => return
+  }
+
+  event.prevent_default()
+}
+
+pub fn release_key(event: KeyEvent) {
+  if event.key == " " { @grips.swap_remove(keyboard) }
+}
+
+// A key that's let go somewhere else is never reported, so the keys let go when the focus leaves.
+pub fn lose_focus() {
+  @grips.swap_remove(keyboard)
+  if @key_point.take() is not none { @pointer = none }
+}
+
+fn nudge(from: Point, way: Point) {
+  to = from + way * (key_step * @camera.lens().scale)
+  slide(keyboard, Point { x: to.x.clamp(0.0, @camera.width), y: to.y.clamp(0.0, @camera.height) })
+}
+
+fn point_with(id: Int, point: Point) {
   @pointer = point
+  @key_point = if id == keyboard { point } else { none }
+}
+
+fn take_hold(id: Int, point: Point) {
+  point_with(id, point)
   pressed = target_at(point)
-  @grips[event.id] = Grip { target: pressed, point }
+  @grips[id] = Grip { target: pressed, point }
   match pressed {
     :hoop(_) => @pulled_gap = lab.bench.wanted.gap
     :film(spot) if @finger == :dry => lab.pop(spot.piece, spot.place)
@@ -67,10 +122,9 @@ pub fn press(event: PointerEvent) {
   }
 }
 
-pub fn move(event: PointerEvent) {
-  point = Point { x: event.x, y: event.y }
-  @pointer = point
-  grip = @grips.get(event.id) else return
+fn slide(id: Int, point: Point) {
+  point_with(id, point)
+  grip = @grips.get(id) else return
   motion = point - grip.point
   match grip.target {
     :hoop(side) => pull(side, @camera.lens().x_under(point) - @camera.lens().x_under(grip.point))
@@ -78,20 +132,13 @@ pub fn move(event: PointerEvent) {
     :backdrop => @camera.turn(-turn_rate * motion.x, turn_rate * motion.y)
   }
 
-  @grips[event.id] = Grip { ..grip, point }
-}
-
-pub fn release(event: PointerEvent) { @grips.swap_remove(event.id) }
-
-// A finger can't hover, so the spot that it last touched goes on being measured.
-pub fn leave(event: PointerEvent) {
-  if not event.touch or @pointed_at is not some(:film(_)) { @pointer = none }
+  @grips[id] = Grip { ..grip, point }
 }
 
 // The other hoop mirrors the one that's pulled, unless a second hand is holding it.
-fn pull(side: Side, slide: F64) {
+fn pull(side: Side, distance: F64) {
   hands = @grips.count((_, grip) => grip.target is :hoop(_))
-  @pulled_gap += 2.0 * side.sign * slide / F64(hands)
+  @pulled_gap += 2.0 * side.sign * distance / F64(hands)
   lab.set_gap(@pulled_gap.round())
 }
 
@@ -105,7 +152,7 @@ fn stir(from: Point, to: Point) {
   if is_one_stroke { lab.stir(end.piece, start.place, end.place) }
 }
 
-// The keyboard can't point, so it touches the first piece that there is, with a stroke up its
+// A shortcut doesn't point, so it touches the first piece that there is, with a stroke up its
 // front.
 pub fn touch_anywhere() {
   piece = Piece.all.first_where(piece => lab.bench.film.has(piece)) else return

@@ -31,6 +31,9 @@ pub view Help() {
     <summary>"Tips and keys"</summary>
     <p>"Drag the dark backdrop to look round the bench."</p>
     <p>
+      "Or tab to the bench, and point with the arrow keys. Hold the space bar to press or drag."
+    </p>
+    <p>
       "A film that's left alone drains to silver, then black, and pops. A wet finger tops it up."
     </p>
     <shortcuts.Sheet commands={commands}/>

@@ -1,4 +1,4 @@
-import test_tabs { BrowserTab, css, wait }
+import test_tabs { BrowserTab, TestColor, css, wait }
 import ./visit { headline, on_stage, open_bench, stage, states }
 
 with test_tabs
@@ -45,45 +45,75 @@ test "the keyboard alone can measure the right skin, and pop it while the left o
   expect headline(tab) == "Pop goes the right skin." and states(tab) == "capped bare"
 }
 
+test "the keys' pointer shows, stops at the stage's edge, and lets go when the focus leaves" {
+  set_time_limit(120s)
+  tab = open_bench()
+  box = tab.bounding_box(stage)
+  for _ in 0..30 { tab.press_in(stage, "up") }
+  tab.key_down("space")
+  wait(100ms)
+  expect tab.color_at(stage, box.width / 2.0, 7.5).r > 200 and tab.count(css(".holding")) == 1
+
+  tab.focus("Gap")
+  wait(100ms)
+  expect tab.color_at(stage, box.width / 2.0, 7.5).r == 7 and tab.count(css(".holding")) == 0
+}
+
 test "a drag by the keys does just what the mouse's does, on the film, a hoop or the backdrop" {
   set_time_limit(120s)
-  (mouse, keys, idle) = (open_bench(settling: 0s), open_bench(settling: 0s), open_bench())
-  box = mouse.bounding_box(stage)
-  step = 4.0 * min(box.width / 230.0, box.height / 184.0)
 
   // Each drag starts this many steps to the right of the middle and down from it.
   (across, down) = each((0, 0), (7, 15), (22, 0))
-  (x, y) = (box.width / 2.0 + step * F64(across), box.height / 2.0 + step * F64(down))
-  mouse.point_at(stage, x, y)
-  mouse.pointer_down()
-  for i in 1..=3 { mouse.point_at(stage, x - step * F64(i), y) }
-  mouse.pointer_up()
-  mouse.point_at(stage, x - step * 3.0, y - step)
-  mouse.hover("Pause")
+  by_mouse = colors_after(tab => {
+    box = tab.bounding_box(stage)
+    (width, height) = (box.width.round(), box.height.round())
+    step = 4.0 * min(width / 230.0, height / 184.0)
+    (x, y) = (width / 2.0 + step * F64(across), height / 2.0 + step * F64(down))
+    tab.point_at(stage, x, y)
+    tab.pointer_down()
+    for i in 1..=3 { tab.point_at(stage, x - step * F64(i), y) }
+    tab.pointer_up()
+    tab.hover("Pause")
+  })
 
-  keys.focus(stage)
-  for _ in 0..across { keys.press("right") }
-  for _ in 0..down { keys.press("down") }
-  keys.key_down("space")
-  for _ in 0..3 {
-    keys.key_repeat("space")
-    keys.press("left")
-  }
+  by_keys = colors_after(tab => {
+    tab.focus(stage)
+    for _ in 0..across { tab.press("right") }
+    for _ in 0..down { tab.press("down") }
+    tab.key_down("space")
+    for _ in 0..3 {
+      tab.key_repeat("space")
+      tab.press("left")
+    }
 
-  keys.key_up("space")
-  keys.press("up")
-  keys.press("tab")
+    // By now the keys have let go, so this step moves nothing.
+    tab.key_up("space")
+    tab.press("left")
+    tab.press("tab")
+  })
 
-  wait(500ms)
-  expect difference(keys, mouse) < 5 and difference(keys, idle) > 40
+  expect difference(by_keys, by_mouse) < 5 and difference(by_keys, colors_after(_ => {})) > 40
 }
 
-// The most that a color differs between two stages, along a line across their middles.
-fn difference(a: BrowserTab, b: BrowserTab) -> Int {
+// The colors along a line across the stage. Tabs that are open together draw their frames at
+// different moments, so each run has the browser to itself.
+fn colors_after(steps: fn(BrowserTab)) -> List<TestColor> {
+  tab = open_bench(settling: 1s)
+  steps(tab)
+  wait(500ms)
+  colors = List.filled_by(12, i => {
+    (left, top) = on_stage(tab, F64(8 * i - 44), -9.0)
+    tab.color_at(stage, left, top)
+  })
+
+  tab.close()
+  colors
+}
+
+fn difference(ones: [TestColor], others: [TestColor]) -> Int {
   var most = 0
-  for x in -44..=44 by 8 {
-    (left, top) = on_stage(a, F64(x), -9.0)
-    (one, other) = (a.color_at(stage, left, top), b.color_at(stage, left, top))
+  for i, one in ones {
+    other = others[i]
     most = max(most, (one.r - other.r).abs() + (one.g - other.g).abs() + (one.b - other.b).abs())
   }
 

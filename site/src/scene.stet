@@ -2,7 +2,7 @@
 import browser
 import math { tau }
 import ./bench { Bench }
-import ./camera { Camera, Lens }
+import ./camera { Camera, Lens, Point }
 import ./catenoid
 import ./engine
 import ./hardware
@@ -13,9 +13,9 @@ import ./stand { Stand, is_in_front }
 
 const backdrop = "#07080d"
 
-// `lit` is the hoop that the pointer has or is over. The film is painted with `film_density` pixels
-// for each of the camera's.
-pub data Shot { camera: Camera, lit: Side?, film_density: F64 }
+// `lit` is the hoop that the pointer has or is over, and `fingertip` is where the keys point. The
+// film is painted with `film_density` pixels for each of the camera's.
+pub data Shot { camera: Camera, lit: Side?, fingertip: Point?, film_density: F64 }
 
 // `sheet` is a spare canvas, which carries the film's pixels to the real one.
 pub fn draw(pen: CanvasRenderingContext2D, sheet: OffscreenCanvas, bench: Bench, shot: Shot) {
@@ -33,6 +33,18 @@ pub fn draw(pen: CanvasRenderingContext2D, sheet: OffscreenCanvas, bench: Bench,
   draw_film(pen, sheet, bench, shot.camera, shot.film_density)
   draw_stands(pen, bench, shot, in_front: true)
   for droplet in bench.droplets { draw_droplet(pen, droplet, lens) }
+  if shot.fingertip is some(point) { draw_fingertip(pen, point) }
+}
+
+// A white ring with a black edge shows on any color.
+fn draw_fingertip(pen: CanvasRenderingContext2D, center: Point) {
+  for (color, width) in [("black", 5.0), ("white", 2.5)] {
+    pen.stroke_style = color
+    pen.line_width = width
+    pen.begin_path()
+    pen.arc(center.x, center.y, 8, 0, tau)
+    pen.stroke()
+  }
 }
 
 fn draw_stands(pen: CanvasRenderingContext2D, bench: Bench, shot: Shot, in_front: Bool) {

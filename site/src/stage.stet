@@ -10,8 +10,9 @@ pub view Stage() {
   <canvas
     id="stage"
     class="finger-{hand.finger.name}"
-    role="img"
-    aria-label="Two hoops and their soap film"
+    role="application"
+    tabindex="0"
+    aria-label="Two hoops and their soap film. The arrow keys point, and the space bar presses."
     class.on-hoop={hand.hoop is not none}
     class.on-film={hand.target is some(:film(_))}
     class.holding={hand.is_holding}
@@ -20,6 +21,9 @@ pub view Stage() {
     on.pointerup={hand.release(event)}
     on.pointercancel={hand.release(event)}
     on.pointerleave={hand.leave(event)}
+    on.keydown={hand.press_key(event)}
+    on.keyup={hand.release_key(event)}
+    on.blur={hand.lose_focus()}
     on.mount={await animate(element)}
   ></canvas>
 }
@@ -37,7 +41,8 @@ fn animate(canvas: HTMLCanvasElement) {
     fit(pen, hand.camera)
 
     started = window.performance.now()
-    scene.draw(pen, sheet, lab.bench, Shot { camera: hand.camera, lit: hand.hoop, film_density })
+    shot = Shot { camera: hand.camera, lit: hand.hoop, fingertip: hand.key_point, film_density }
+    scene.draw(pen, sheet, lab.bench, shot)
     film_density = detail.next_density(film_density, window.performance.now() - started)
   }
 }
