@@ -30,7 +30,7 @@ A waist has closed when it's 2 mm across or less. A sleeve has swollen too far w
 
 - **Proved** (bench.stet): a step of the motion that closes the waist turns the sleeve into two skins and a bubble. A step that doesn't bursts it, leaving nothing, exactly when it holds trapped air and has swollen too far. Otherwise it stays, with its computed shape and its air. The event that the page is given says which happened. The bench never holds a sleeve whose waist has closed, and however thin the film is, none of the three pieces drains away in the frame that made it.
 - **Proved** (bubble.stet, bench.stet): the bubble starts at the waist, at most a fifth as wide as the smaller hoop, and its size at rest is always from 7 to 14 mm across.
-- **Only tested:** that the waist is computed well, and that each frame takes its steps. An open sleeve settles into a catenoid. For five pairs of sizes, it holds at 98% of the catenoid's widest gap and closes at 102%, though the simulation is never told that limit. Trapped air keeps its volume, only too much of it swells a sleeve too far, and skins end up flat. The bubble wobbles, floats and is drawn at its size.
+- **Only tested:** that the waist is computed well, that it stays a number, without which it could never close, and that each frame takes its steps. An open sleeve settles into a catenoid. For five pairs of sizes, it holds at 98% of the catenoid's widest gap and closes at 102%, though the simulation is never told that limit. Trapped air keeps its volume, even when the film lies against the lids, only too much of it swells a sleeve too far, and skins end up flat. The bubble wobbles, floats and is drawn at its size.
 
 ### Each hoop is bare, capped or joined to the other, with no scraps
 
@@ -38,12 +38,12 @@ A waist has closed when it's 2 mm across or less. A sleeve has swollen too far w
 - **Proved** (bench.stet):
   - A sleeve's two edges always lie on the hoops, and a skin always reaches from its wire to the axis.
   - Two skins join exactly when their hoops come together, with or without the bubble. Neither time nor motion puts film on a bare hoop.
-  - A pop removes all of one piece and nothing else. Stirring, pumping and using the lids remove nothing, and with the lids off, no motion of the hoops leaves one bare.
+  - A pop removes all of one piece and nothing else. A stir, a puff, a sip or a use of the lids removes nothing by itself. With the lids off, only a pop or draining leaves a hoop bare, though stretching a film thins it, and can finish off one that has nearly drained.
   - A piece drains away exactly when it's at least 3 seconds old and its liquid has flowed down to an average of 45 nm or less, and takes no other with it.
   - The latest event, which the caption reports, always fits the pieces that there are.
 - **Proved** (lab.stet, app.stet): only a dry finger pops the film, and only a wet one stirs it. This rests on Stet's experimental model of a page.
 - **Proved** (mesh.stet): the tiles that are painted and pointed at are a full set for each piece that there is, and none for any other.
-- **Only tested:** where those tiles land, and so that a finger finds the piece that's under it and the stage shows it. So are the hoops' glide, how fast the liquid drains, the caption's words, the lids, the red marks, the glow on a hoop, and that the mist from a pop shows and clears.
+- **Only tested:** where those tiles land, and so that a finger finds the piece that's under it and the stage shows it. So are that a dry finger does pop and a wet one does stir, that a stir stays where it's made, that the keys do what a mouse does, the hoops' glide, how fast the liquid drains, the caption's words, the lids, the red marks, the glow on a hoop, and that the mist from a pop shows and clears.
 
 ### Equal thickness at an equal viewing angle gives the same color
 
@@ -55,9 +55,9 @@ The rule is about each layer of film, and the proof stops at the picture, which 
 ## Choices that the brief left open
 
 - A hoop can't be both capped and joined, so air is trapped by lids and not by skins. They come off when the sleeve goes.
-- Skins join at the moment when their hoops meet, and the new sleeve takes in the bubble. So a sleeve that's sipped shut on touching hoops stays snapped until they part and meet again.
+- Skins join at the moment when their hoops meet, and the new sleeve is as fresh as a dipped one, and takes in the bubble. So a sleeve that's sipped shut on touching hoops stays snapped until they part and meet again.
 - Too much trapped air bursts a sleeve, and any film that's left alone pops within a few minutes. A new piece always gets 3 seconds first, so that even a drained sleeve is seen to snap.
-- The red marks are the limit for a sleeve at rest. A hard tug can snap one just short of them.
+- The red marks are the limit for a sleeve at rest. A hard tug or its own shiver can snap one just short of them, and opening the lids on a big bulge can snap one well short.
 - The film moves more slowly than a real one, and time slows further for the snap. It stays round about the hoops' axis, so it doesn't sag.
 - The currents, the draining and the brightness at each angle are made to look right, and aren't exact physics.
 - Doing anything to the bench ends a pause. With reduced motion, the page opens paused.
