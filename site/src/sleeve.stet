@@ -27,6 +27,7 @@ pub data Sleeve { shape: Profile, liquid: Liquid, trapped: F64? = none, age: F64
 pub fn Sleeve.new(hoops: Hoops) -> Sleeve {
   claim result.shape.first().is_on(hoops, :left) and result.shape.last().is_on(hoops, :right)
   claim every node in result.shape.nodes { node.radius > closed_radius }
+  claim result.trapped is none
 
   (left, right) = (rim(hoops, :left), rim(hoops, :right))
   var nodes = [left; segments + 1]
