@@ -77,7 +77,7 @@ pub fn leave(event: PointerEvent) {
 // The keyboard has a pointer too, so it can do all that a mouse can. The space bar is its button.
 pub fn press_key(event: KeyEvent) {
   if event.ctrl or event.alt or event.meta { return }
-  point = @key_point else @camera.lens().center
+  point = @grips.get(keyboard)?.point else @key_point else @camera.lens().center
   match event.key {
     "ArrowLeft" => nudge(point, Point { x: -1.0 })
     "ArrowRight" => nudge(point, Point { x: 1.0 })

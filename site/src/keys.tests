@@ -59,6 +59,19 @@ test "the keys' pointer shows, stops at the stage's edge, and lets go when the f
   expect tab.color_at(stage, box.width / 2.0, 7.5).r == 7 and tab.count(css(".holding")) == 0
 }
 
+test "a nudge of the mouse doesn't make the keys jerk the hoop that they hold" {
+  set_time_limit(120s)
+  tab = open_bench()
+  for _ in 0..7 { tab.press_in(stage, "right") }
+  for _ in 0..15 { tab.press("down") }
+  tab.key_down("space")
+  tab.point_at(stage, 10.0, 10.0)
+  tab.press("left")
+
+  // One step is 4 mm across the screen and a little more along the rail, and both hoops take it.
+  expect tab.value("Gap") == "50"
+}
+
 test "a drag by the keys does just what the mouse's does, on the film, a hoop or the backdrop" {
   set_time_limit(120s)
 
