@@ -1,0 +1,49 @@
+// The "Snaps past" figure is a promise to a gentle hand. These tests take it at its word.
+import ./bench { Bench }
+import ./hoops { Hoops }
+import ./pace
+import ./words
+
+fn hoops_across(left: Int, right: Int) -> Hoops {
+  Hoops { left: F64(left) / 2.0, right: F64(right) / 2.0 }
+}
+
+fn snaps_past(bench: Bench) -> Int {
+  words.figures(bench)[2].value.strip_suffix(" mm")?.to_int() else panic("it isn't a whole number")
+}
+
+// The liquid is slow to work out, and has no effect on the shape, so it's left as it is.
+fn watch(edit bench: Bench, frames: Int) {
+  for _ in 0..frames {
+    bench.move(pace.bench_seconds(1.0 / 60.0, bench.film, false))
+  }
+}
+
+fn ease_to(edit bench: Bench, gap: Int) {
+  while bench.wanted.gap < F64(gap) {
+    bench.aim(bench.wanted.with_gap(bench.wanted.gap + 1.0))
+    watch(edit bench, 60)
+  }
+}
+
+fn expect_promise_kept(sizes: Hoops, frames_after_dip: Int = 180) {
+  var bench = Bench.dipped(sizes)
+  watch(edit bench, frames_after_dip)
+  figure = snaps_past(bench)
+  ease_to(edit bench, figure)
+  watch(edit bench, 30 * 60)
+  expect bench.film.has(:sleeve) and bench.hoops.gap == F64(figure)
+
+  ease_to(edit bench, figure + 2)
+  for _ in 0..10 {
+    if bench.film.has(:sleeve) { watch(edit bench, 60) }
+  }
+
+  expect bench.film.has(:left_skin) and bench.film.has(:right_skin) and bench.film.has(:bubble)
+}
+
+test "a sleeve that's eased to the figure holds for 30 seconds, and 2 mm further it snaps" {
+  set_time_limit(120s)
+  (left, right) = each((120, 40), (78, 76), (100, 85), (120, 116), (100, 100))
+  expect_promise_kept(hoops_across(left, right))
+}
