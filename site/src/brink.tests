@@ -1,8 +1,11 @@
 // The "Snaps past" figure is a promise to a gentle hand. These tests take it at its word.
 import ./bench { Bench }
+import ./catenoid
 import ./hoops { Hoops }
 import ./pace
 import ./words
+
+type Diameter = Int where 40 <= it <= 120
 
 fn hoops_across(left: Int, right: Int) -> Hoops {
   Hoops { left: F64(left) / 2.0, right: F64(right) / 2.0 }
@@ -46,4 +49,26 @@ test "a sleeve that's eased to the figure holds for 30 seconds, and 2 mm further
   set_time_limit(120s)
   (left, right) = each((120, 40), (78, 76), (100, 85), (120, 116), (100, 100))
   expect_promise_kept(hoops_across(left, right))
+}
+
+test "the figure is kept for any sizes, whenever the easing starts" (
+  left: Diameter,
+  right: Diameter,
+  frames_after_dip: u8,
+) {
+  set_time_limit(120s)
+  expect_promise_kept(hoops_across(left, right), frames_after_dip: frames_after_dip)
+}
+
+// Rounding leaves some figures nearer than others to the limit of a sleeve at rest.
+fn room_at_figure(sizes: Hoops) -> F64 {
+  catenoid.widest_gap(sizes) - F64(snaps_past(Bench.dipped(sizes)))
+}
+
+test "the figure is kept for the sizes where it leaves the least room, and the most" {
+  set_time_limit(120s)
+  left = each(40, 65, 90, 120)
+  pairs = List.filled_by(81, i => hoops_across(left, 40 + i))
+  sign = each(1.0, -1.0)
+  expect_promise_kept(pairs.min_by(sizes => sign * room_at_figure(sizes)) else panic("no pairs"))
 }
