@@ -32,6 +32,12 @@ A waist has closed when it's 2 mm across or less. A sleeve has swollen too far w
 - **Proved** (bubble.stet, bench.stet): the bubble starts at the waist, at most a fifth as wide as the smaller hoop, and its size at rest is always from 7 to 14 mm across.
 - **Only tested:** that the waist is computed well, that it stays a number, without which it could never close, and that each frame takes its steps. An open sleeve settles into a catenoid. For five pairs of sizes, it holds at 98% of the catenoid's widest gap and closes at 102%, though the simulation is never told that limit. Trapped air keeps its volume, even when the film lies against the lids, only too much of it swells a sleeve too far, and skins end up flat. The bubble wobbles, floats and is drawn at its size.
 
+### A sleeve that's eased to the "Snaps past" figure holds
+
+For any sizes, a freshly dipped open sleeve that's eased to the figure at 1 mm a second holds there for 30 seconds, and one that's eased 2 mm beyond it snaps. The figure is the catenoid's widest gap, less half a millimeter for the shiver, rounded down. The simulation is never told it.
+
+- **Only tested** (brink.tests), on drawn sizes and on those where the rounding leaves the least room and the most.
+
 ### Each hoop is bare, capped or joined to the other, with no scraps
 
 - **By its type** (film.stet), the film is either one sleeve, or at most one skin on each hoop and one bubble.
@@ -57,7 +63,7 @@ The rule is about each layer of film, and the proof stops at the picture, which 
 - A hoop can't be both capped and joined, so air is trapped by lids and not by skins. They come off when the sleeve goes.
 - Skins join at the moment when their hoops meet, and the new sleeve is as fresh as a dipped one, and takes in the bubble. So a sleeve that's sipped shut on touching hoops stays snapped until they part and meet again.
 - Too much trapped air bursts a sleeve, and any film that's left alone pops within a few minutes. A new piece always gets 3 seconds first, so that even a drained sleeve is seen to snap.
-- The red marks are the limit for a sleeve at rest. A hard tug or its own shiver can snap one just short of them, and opening the lids on a big bulge can snap one well short.
+- The red marks and the end of the graph's curve are the limit for a sleeve at rest, which is 0.5 to 1.5 mm past the "Snaps past" figure. Its own shiver can snap a sleeve between the two. A hard tug, or opening the lids on a bulge, can snap one short of the figure.
 - The film moves more slowly than a real one, and time slows further for the snap. It stays round about the hoops' axis, so it doesn't sag.
 - The currents, the draining and the brightness at each angle are made to look right, and aren't exact physics.
 - Doing anything to the bench ends a pause. With reduced motion, the page opens paused.

@@ -1,4 +1,4 @@
-import test_tabs { css, open_blank_tab, wait }
+import test_tabs { becomes_true, css, open_blank_tab, wait }
 import ./visit { figure, headline, is_drawn, on_stage, open_bench, stage, states }
 
 with test_tabs
@@ -12,7 +12,7 @@ test "the page opens on a catenoid, and gives its true figures" {
 
   // 38.6 × cosh(29 / 38.6) is 50, and that catenoid holds 328 mL.
   expect figure(tab, "Waist").is_near(77.2, 1.0) and figure(tab, "Air inside").is_near(328.0, 2.0)
-  expect figure(tab, "Snaps past") == 66.0
+  expect figure(tab, "Snaps past") == 65.0
   expect is_drawn(tab, 0.0, 36.0) and not is_drawn(tab, 0.0, 41.0)
 
   // A red mark stands on the rail at half the limit, on each side.
@@ -38,7 +38,7 @@ test "the waist holds at 65 mm, and at 68 it snaps into two skins" {
   expect is_drawn(tab, -34.0, -25.0)
     and is_drawn(tab, 34.0, -25.0)
     and not is_drawn(tab, 0.0, -25.0)
-  expect tab.texts(css(".figures dd")) == ["–", "–", "66 mm"]
+  expect tab.texts(css(".figures dd")) == ["–", "–", "65 mm"]
   expect tab.is_disabled("Puff in") and tab.is_disabled("Trap the air")
 
   tab.type("Gap", "8")
@@ -46,12 +46,36 @@ test "the waist holds at 65 mm, and at 68 it snaps into two skins" {
   expect headline(tab) == "The skins have joined up." and states(tab) == "joined joined"
 }
 
+test "with hoops of 120 and 40 mm, the sleeve holds at the figure, and snaps 2 mm past it" {
+  set_time_limit(240s)
+  tab = open_bench(settling: 0s)
+  tab.type("Left hoop", "120")
+  tab.type("Right hoop", "40")
+  tab.click("Dip again")
+  wait(3s)
+  expect tab.value("Gap") == "38" and figure(tab, "Snaps past") == 42.0
+
+  for gap in 39..=42 {
+    tab.type("Gap", "{gap}")
+    wait(1s)
+  }
+
+  wait(30s)
+  expect headline(tab) == "The waist is shivering." and states(tab) == "joined joined"
+
+  tab.type("Gap", "43")
+  wait(1s)
+  tab.type("Gap", "44")
+  expect becomes_true(10s, () => states(tab) == "capped capped")
+  expect headline(tab) == "Snap! Two flat skins and a tiny bubble."
+}
+
 test "shrinking a hoop snaps the sleeve, and a dip gives one that fits" {
   set_time_limit(120s)
   tab = open_bench()
   tab.type("Right hoop", "40")
   wait(1500ms)
-  expect states(tab) == "capped capped" and figure(tab, "Snaps past") == 40.0
+  expect states(tab) == "capped capped" and figure(tab, "Snaps past") == 39.0
   expect is_drawn(tab, -29.0, 40.0) and not is_drawn(tab, 29.0, 40.0)
 
   tab.click("Dip again")

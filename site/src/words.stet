@@ -8,6 +8,10 @@ import ./sleeve { Sleeve }
 // An open sleeve is on the brink from this share of its widest gap.
 const brink = 0.94
 
+// Its own shiver can snap a sleeve up to 0.3 mm short of its widest gap, so the "Snaps past" figure
+// stops at least this many millimeters short.
+const room_to_shiver = 0.5
+
 // A film that's thinner than this on average is mostly silver and black.
 const silver_thickness = 150.0
 
@@ -91,7 +95,7 @@ pub fn figures(bench: Bench) -> List<Figure> {
   // The catenoid's limit doesn't apply to a sleeve with air trapped in it.
   var limit = Figure { label: "Snaps past" }
   if not bench.is_sealed() {
-    limit.value = millimeters(catenoid.widest_gap(bench.wanted).floor())
+    limit.value = millimeters((catenoid.widest_gap(bench.wanted) - room_to_shiver).floor())
   }
 
   [width, air, limit]
