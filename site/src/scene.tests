@@ -83,6 +83,35 @@ test "a snap shows a tiny bubble, which a dry finger pops, leaving the skins" {
   expect not is_drawn(tab, 0.0, 0.0) and is_drawn(tab, -50.0, 0.0) and is_drawn(tab, 50.0, 0.0)
 }
 
+// How many of 49 points show anything, where the bubble floats 12 seconds after a snap.
+fn drawn_above_hoops(tab: BrowserTab) -> Int {
+  List
+    .filled_by(49, i => (F64(i % 7) - 14.0, F64(i / 7) + 55.0))
+    .count(((x, y)) => is_drawn(tab, x, y, z: 6.0))
+}
+
+test "as the skins join, the bubble turns to mist above them, unless it's been popped already" {
+  set_time_limit(120s)
+  has_bubble = each(true, false)
+  tab = open_bench()
+  tab.type("Gap", "80")
+  wait(7s)
+  if not has_bubble {
+    tab.click("Dry finger")
+    poke(tab, 7.0, 32.0)
+    expect headline(tab) == "Pop goes the bubble."
+  }
+
+  wait(5s)
+  expect drawn_above_hoops(tab) == if has_bubble { 49 } else { 0 }
+  tab.type("Gap", "8")
+  expect becomes_true(2s, () => headline(tab) == "The skins have joined up.")
+  expect if has_bubble { 0 < drawn_above_hoops(tab) < 40 } else { drawn_above_hoops(tab) == 0 }
+
+  wait(1500ms)
+  expect drawn_above_hoops(tab) == 0 and states(tab) == "joined joined"
+}
+
 test "a popped sleeve leaves a mist on the stage, and soon nothing" {
   set_time_limit(120s)
   tab = open_bench()
