@@ -41,6 +41,24 @@ pub type Bench {
     :popped(piece) | :drained(piece) => not @film.has(piece) and not @film.has(:sleeve)
   }
 
+// No film blinks out. A sleeve can turn into skins, and skins into a sleeve. If a piece goes in any
+// other way, it leaves mist, and nothing else makes any.
+spec fn Bench.shows_what_went(self, before: Bench) -> Bool {
+  has_lost_film = any piece: Piece {
+    before.film.has(piece) and not @film.has(piece) and match piece {
+      :sleeve => @latest != :snapped
+      :left_skin | :right_skin => not @film.has(:sleeve)
+      :bubble => true
+    }
+  }
+
+  if has_lost_film {
+    @droplets.size > before.droplets.size
+  } else {
+    identical(@droplets, before.droplets)
+  }
+}
+
 // Hoops of these sizes, pressed together and fresh from the soap, about to be drawn apart.
 pub fn Bench.dipped(sizes: Hoops) -> Bench {
   claim result.film.has(:sleeve) and not result.is_sealed() and result.latest == :dipped
@@ -97,6 +115,7 @@ pub fn Bench.pop(edit self, piece: Piece, at: Place = Place {}) {
   }
 
   claim if (old @film).has(piece) { @latest == :popped(piece) } else { identical(self, old self) }
+  claim @shows_what_went(old self)
 
   if @film.has(piece) { @lose(piece, :popped(piece), at: at) }
 }
@@ -145,6 +164,7 @@ fn Bench.flow(edit self, piece: Piece, seconds: F64) {
   }
 
   claim @latest == if has_drained { :drained(piece) } else { old @latest }
+  claim @shows_what_went(old self)
 
   // A new piece gets through its first frame, and no piece is aged by another's flow.
   claim if (old @film).is_new(piece) and seconds <= 1.0 { not has_drained }
@@ -212,6 +232,8 @@ fn Bench.tick(edit self, seconds: F64) {
       @latest == old @latest and @film.has_same_pieces(old @film)
     }
   }
+
+  claim @shows_what_went(old self)
 
   // Only the liquid's flow ages a piece.
   claim if (old self).has_sleeve_or_just_lost_it() { @has_sleeve_or_just_lost_it() }

@@ -170,6 +170,31 @@ test "two skins join even if the bubble has been popped" {
   expect bench.states() == (:joined, :joined) and bench.latest == :rejoined
 }
 
+test "skins that join pop the bubble as a finger would, wherever it has got to" (
+  left: WholeRadius,
+  right: WholeRadius,
+  twentieths: u8,
+) {
+  set_time_limit(120s)
+  var bench = Bench.dipped(Hoops { left: F64(left), right: F64(right) })
+  bench.aim(bench.wanted.with_gap(100.0))
+  bench.move(2.0 + F64(twentieths) / 20.0)
+  bench.aim(bench.wanted.with_gap(8.0))
+  while not bench.hoops.toward(bench.wanted, 0.0005).are_touching() { bench.move(0.0005) }
+
+  var poked = copy bench
+  poked.pop(:bubble)
+  bench.move(0.001)
+  expect bench.latest == :rejoined and bench.droplets.size == poked.droplets.size
+  for i, droplet in bench.droplets {
+    expect (droplet.position - poked.droplets[i].position).length() < 0.05
+    expect droplet.color == poked.droplets[i].color
+  }
+
+  for _ in 0..24 { bench.advance(0.05) }
+  expect bench.droplets.is_empty() and Piece.all.filter(piece => bench.film.has(piece)) == [:sleeve]
+}
+
 test "a popped skin turns into mist where it was, which soon clears" {
   var bench = opened()
   bench.slide_to(90.0)
