@@ -46,10 +46,11 @@ For any sizes, a freshly dipped open sleeve that's eased to the figure at 1 mm a
   - Two skins join exactly when their hoops come together, with or without the bubble. Neither time nor motion puts film on a bare hoop.
   - A pop removes all of one piece and nothing else. A stir, a puff, a sip or a use of the lids removes nothing by itself. With the lids off, only a pop or draining leaves a hoop bare, though stretching a film thins it, and can finish off one that has nearly drained.
   - A piece drains away exactly when it's at least 3 seconds old and its liquid has flowed down to an average of 45 nm or less, and takes no other with it.
+  - Unless the hoops are dipped, no piece blinks out. It turns into other film, or else it leaves mist, as the bubble does when the skins join. Nothing else makes mist.
   - The latest event, which the caption reports, always fits the pieces that there are.
 - **Proved** (lab.stet, app.stet): only a dry finger pops the film, and only a wet one stirs it. This rests on Stet's experimental model of a page.
 - **Proved** (mesh.stet): the tiles that are painted and pointed at are a full set for each piece that there is, and none for any other.
-- **Only tested:** where those tiles land, and so that a finger finds the piece that's under it and the stage shows it. So are that a dry finger does pop and a wet one does stir, that a stir stays where it's made, that the keys do what a mouse does, the hoops' glide, how fast the liquid drains, the caption's words, the lids, the red marks, the glow on a hoop, and that the mist from a pop shows and clears.
+- **Only tested:** where those tiles land, and so that a finger finds the piece that's under it and the stage shows it. So are that a dry finger does pop and a wet one does stir, that a stir stays where it's made, that the keys do what a mouse does, the hoops' glide, how fast the liquid drains, the caption's words, the lids, the red marks, the glow on a hoop, and that mist shows where its piece was, and clears.
 
 ### Equal thickness at an equal viewing angle gives the same color
 
@@ -61,7 +62,8 @@ The rule is about each layer of film, and the proof stops at the picture, which 
 ## Choices that the brief left open
 
 - A hoop can't be both capped and joined, so air is trapped by lids and not by skins. They come off when the sleeve goes.
-- Skins join at the moment when their hoops meet, and the new sleeve is as fresh as a dipped one, and takes in the bubble. So a sleeve that's sipped shut on touching hoops stays snapped until they part and meet again.
+- Skins join at the moment when their hoops meet, so a sleeve that's sipped shut on touching hoops stays snapped until they part and meet again.
+- Skins that join make a fresh sleeve, since the wet wires feed it. The bubble pops where it is, and the caption and the sound report only the joining. A dip starts the bench over, with no mist.
 - Too much trapped air bursts a sleeve, and any film that's left alone pops within a few minutes. A new piece always gets 3 seconds first, so that even a drained sleeve is seen to snap.
 - The red marks and the end of the graph's curve are the limit for a sleeve at rest, which is 0.5 to 1.5 mm past the "Snaps past" figure. Its own shiver can snap a sleeve between the two. A hard tug, or opening the lids on a bulge, can snap one short of the figure.
 - The film moves more slowly than a real one, and time slows further for the snap. It stays round about the hoops' axis, so it doesn't sag.

@@ -249,6 +249,8 @@ fn Bench.tick(edit self, seconds: F64) {
     }
     :joined(sleeve) if sleeve.is_overblown() => @lose(:sleeve, :burst)
     :apart(remains) if have_met and remains.left is not none and remains.right is not none => {
+      // The bubble pops, if it's still there, but it's the joining that gets reported.
+      @droplets += spray.burst(@film, :bubble, Place {})
       @film = :joined(Sleeve(@hoops))
       @latest = :rejoined
     }
