@@ -59,6 +59,13 @@ For any sizes, a freshly dipped open sleeve that's eased to the figure at 1 mm a
 
 The rule is about each layer of film, and the proof stops at the picture, which the browser then scales and adds to the backdrop. Film is clear, so a second layer, a wire or a lid in the same line of sight adds its own light.
 
+### With the sound on, each event makes one plip, and with it off the page is silent
+
+The events are a dip, a snap, a burst, a pop, a piece draining away and the skins joining. Turning the sound on makes a plip too, to show that it works.
+
+- **Proved** (noises.stet, app.stet): the speaker is never asked for a plip while the sound is off.
+- **Only tested:** that each event makes its plip. The tests listen at a fake speaker, so nothing checks the tone that the real one makes (speaker.stet).
+
 ## Choices that the brief left open
 
 - A hoop can't be both capped and joined, so air is trapped by lids and not by skins. They come off when the sleeve goes.
@@ -81,7 +88,7 @@ It's all in site/src.
 | The liquid in it | liquid, current, layout, grid, scatter |
 | Its picture | optics, camera, mesh, outline, picture, spray, and engine, which runs the heavy work as Wasm |
 | The canvas | stage, scene, hardware, stand, detail |
-| The page's state | lab, pace, hand, keys, noises |
+| The page's state | lab, pace, hand, keys, noises, speaker |
 | Its views | app, panel, waist_chart, color_chart, words |
 
 The page uses Stet's look, icons, tooltips and shortcuts. It leaves out extra/gestures, which merges the pointers into one pan and zoom, because here each pointer holds a thing of its own. It leaves out toasts, because the caption describes a state that lasts.

@@ -7,14 +7,20 @@ import ./keys
 import ./lab
 import ./noises
 import ./panel { Panel }
+import ./speaker { BrowserSpeaker, Speaker }
 import ./stage { Stage }
 import ./words
 
 const config = site.Config { base: "./", wasm: ["site/src/engine"] }
 
+with Speaker = BrowserSpeaker {}
+
 // The film can only be touched by way of the two functions that ask which finger it is.
 claim never uses Bench.pop except [lab.pop]
 claim never uses Bench.stir except [lab.stir]
+
+// Every sound comes from the one function that asks whether the sound is on.
+claim never uses Speaker except [noises.play]
 
 view Page() {
   <main class="dark" on.keydown={keys.press(event)}>
