@@ -78,3 +78,19 @@ test "once the sound is turned off again, a snap, a pop and a dip are silent" {
   wait(1s)
   expect states(tab) == "joined joined" and heard() == [tiny_pop]
 }
+
+test "each press of Dip again makes one plip, and the snap makes one more" {
+  set_time_limit(120s)
+  tab = open_with_sound()
+  tab.click("Dip again")
+  wait(1s)
+  expect heard() == [tiny_pop, dip]
+
+  tab.click("Dip again")
+  wait(1s)
+  expect heard() == [tiny_pop, dip, dip]
+
+  tab.type("Gap", "90")
+  wait(3s)
+  expect heard() == [tiny_pop, dip, dip, snap]
+}
