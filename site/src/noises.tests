@@ -94,3 +94,60 @@ test "each press of Dip again makes one plip, and the snap makes one more" {
   wait(3s)
   expect heard() == [tiny_pop, dip, dip, snap]
 }
+
+type Move = dip | touch | pull | close | toggle
+type Moves = List<Move> where it.size <= 8
+
+test "whatever is done, and in any order, each event makes one plip if the sound is on" (
+  moves: Moves,
+) {
+  set_time_limit(240s)
+  tab = open_with_sound()
+  tab.click("Dry finger")
+
+  // `pieces` has the plip that each piece would pop with, in the order that the key touches them.
+  var pieces: List<(F64, F64)> = [pop], has_sleeve = true
+  var expected: List<(F64, F64)> = [tiny_pop], is_heard = true
+  for move in moves {
+    var plip: (F64, F64)? = none
+    match move {
+      :dip => {
+        tab.click("Dip again")
+        (plip, pieces, has_sleeve) = (dip, [pop], true)
+      }
+      :touch => {
+        tab.press("t")
+        if not pieces.is_empty() { plip = pieces.remove(0) }
+        has_sleeve = false
+      }
+      :pull => {
+        tab.type("Gap", "90")
+        wait(2s)
+        if has_sleeve {
+          (plip, pieces, has_sleeve) = (snap, [pop, pop, tiny_pop], false)
+        }
+      }
+      :close => {
+        tab.type("Gap", "8")
+        wait(2s)
+        if pieces.size == 3 { (plip, pieces, has_sleeve) = (join, [pop], true) }
+      }
+      :toggle => {
+        tab.click("Sound")
+        (plip, is_heard) = (tiny_pop, not is_heard)
+      }
+    }
+
+    if is_heard and plip is some(made) { expected.push(made) }
+    expect heard() == expected
+  }
+}
+
+test "each piece that drains makes a plip" {
+  set_time_limit(400s)
+  tab = open_with_sound()
+  tab.type("Gap", "80")
+  tab.resize(320, 240)
+  expect becomes_true(5m, () => headline(tab) == "The bubble drained away.")
+  expect states(tab) == "bare bare" and heard() == [tiny_pop, snap, pop, pop, tiny_pop]
+}
