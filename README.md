@@ -63,8 +63,9 @@ The rule is about each layer of film, and the proof stops at the picture, which 
 
 The events are a dip, a snap, a burst, a pop, a piece draining away and the skins joining. Turning the sound on makes a plip too, to show that it works.
 
-- **Proved** (noises.stet, app.stet): the speaker is never asked for a plip while the sound is off.
-- **Only tested:** that each event makes its plip. The tests listen at a fake speaker, so nothing checks the tone that the real one makes (speaker.stet).
+- **Proved** (bench.stet): a dip adds one event to the bench's news. So does each pop, step of the motion or flow of the liquid that changes which pieces there are, and one that doesn't adds none. Taking the news gives all of it, once.
+- **Proved** (noises.stet, app.stet): the speaker is asked for one plip for each event that's passed on while the sound is on, and is never used while it's off.
+- **Only tested:** that the page passes the news on after each frame and each action, that the button turns the sound on and off, and each plip's pitch. The tests listen at a fake speaker, so nothing checks the tone that the real one makes (speaker.stet).
 
 ## Choices that the brief left open
 

@@ -22,13 +22,15 @@ const first_drop = 320.0
 pub type Event = dipped | rejoined | snapped | burst | popped(Piece) | drained(Piece)
 pub type Breath = puff | sip
 
-// `hoops` are where the hoops are now, and `wanted` is where they're gliding to.
+// `hoops` are where the hoops are now, and `wanted` is where they're gliding to. `news` has the
+// events that the page hasn't taken yet, since one frame can have several, or repeat the latest.
 pub type Bench {
   pub readonly hoops: Hoops,
   pub readonly wanted: Hoops,
   pub readonly film: Film,
   pub readonly droplets: List<Droplet> = [],
   pub readonly latest: Event = :dipped,
+  news: List<Event> = [],
 }
   claim @film.hangs_on(@hoops)
   claim not @film.has_closed_waist()
@@ -59,6 +61,11 @@ spec fn Bench.shows_what_went(self, before: Bench) -> Bool {
   }
 }
 
+// Each change in which pieces there are is reported once, and nothing else is.
+spec fn Bench.reports_what_changed(self, before: Bench) -> Bool {
+  @news == if @film.has_same_pieces(before.film) { before.news } else { before.news + [@latest] }
+}
+
 // Hoops of these sizes, pressed together and fresh from the soap, about to be drawn apart.
 pub fn Bench.dipped(sizes: Hoops) -> Bench {
   claim result.film.has(:sleeve) and not result.is_sealed() and result.latest == :dipped
@@ -67,6 +74,18 @@ pub fn Bench.dipped(sizes: Hoops) -> Bench {
   hoops = Hoops { ..sizes, gap: least_gap }
   wanted = sizes.with_gap((opening * catenoid.widest_gap(sizes)).round())
   Bench { hoops, wanted, film: :joined(Sleeve(hoops)) }
+}
+
+pub fn Bench.dip(edit self) {
+  claim @film.has(:sleeve) and @latest == :dipped and @news == old @news + [:dipped]
+
+  self = Bench { ..Bench.dipped(@wanted), news: @news + [:dipped] }
+}
+
+pub fn Bench.take_news(edit self) -> List<Event> {
+  claim result == old @news and identical(self, Bench { ..old self, news: [] })
+
+  replace(edit @news, [])
 }
 
 pub fn Bench.aim(edit self, wanted: Hoops) {
@@ -116,6 +135,7 @@ pub fn Bench.pop(edit self, piece: Piece, at: Place = Place {}) {
 
   claim if (old @film).has(piece) { @latest == :popped(piece) } else { identical(self, old self) }
   claim @shows_what_went(old self)
+  claim @reports_what_changed(old self)
 
   if @film.has(piece) { @lose(piece, :popped(piece), at: at) }
 }
@@ -129,6 +149,7 @@ fn Bench.lose(edit self, piece: Piece, cause: Event, at: Place = Place {}) {
   @droplets += spray.burst(@film, piece, at)
   @film.remove(piece)
   @latest = cause
+  @news.push(cause)
 }
 
 pub fn Bench.advance(edit self, seconds: F64) {
@@ -165,6 +186,7 @@ fn Bench.flow(edit self, piece: Piece, seconds: F64) {
 
   claim @latest == if has_drained { :drained(piece) } else { old @latest }
   claim @shows_what_went(old self)
+  claim @reports_what_changed(old self)
 
   // A new piece gets through its first frame, and no piece is aged by another's flow.
   claim if (old @film).is_new(piece) and seconds <= 1.0 { not has_drained }
@@ -234,6 +256,7 @@ fn Bench.tick(edit self, seconds: F64) {
   }
 
   claim @shows_what_went(old self)
+  claim @reports_what_changed(old self)
 
   // Only the liquid's flow ages a piece.
   claim if (old self).has_sleeve_or_just_lost_it() { @has_sleeve_or_just_lost_it() }
@@ -246,6 +269,7 @@ fn Bench.tick(edit self, seconds: F64) {
     :joined(sleeve) if sleeve.has_closed() => {
       @film = Film.snapped(sleeve, @hoops)
       @latest = :snapped
+      @news.push(:snapped)
     }
     :joined(sleeve) if sleeve.is_overblown() => @lose(:sleeve, :burst)
     :apart(remains) if have_met and remains.left is not none and remains.right is not none => {
@@ -253,6 +277,7 @@ fn Bench.tick(edit self, seconds: F64) {
       @droplets += spray.burst(@film, :bubble, Place {})
       @film = :joined(Sleeve(@hoops))
       @latest = :rejoined
+      @news.push(:rejoined)
     }
     else => {}
   }

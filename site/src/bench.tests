@@ -264,6 +264,17 @@ test "as time passes, every kind of piece drains and pops, and the others stay" 
   expect words.caption(bench).0 == "The {piece.label} drained away."
 }
 
+test "pieces that go in one frame are each reported, and only once" {
+  var bench = opened()
+  bench.slide_to(90.0)
+  expect bench.take_news() == [:snapped]
+  for _ in 0..61 { bench.advance(0.05) }
+  for piece in [Piece.left_skin, :right_skin, :bubble] { bench.thin(piece, 40.0) }
+  bench.advance(0.05)
+  expect bench.take_news() == [:drained(:left_skin), :drained(:right_skin), :drained(:bubble)]
+  expect bench.take_news().is_empty()
+}
+
 test "a sleeve that has drained to silver still snaps into two skins and a bubble" {
   var bench = opened()
   bench.advance(0.05)
@@ -303,7 +314,7 @@ fn Bench.perform(edit self, step: Step) {
     :lids(are_on) => @set_lids(are_on)
     :pump(breath) => @pump(breath)
     :pop(piece) => @pop(piece)
-    :dip => self = Bench.dipped(@wanted)
+    :dip => @dip()
   }
 }
 

@@ -4,6 +4,7 @@ import ./film { Piece }
 import ./grid { Place }
 import ./hand
 import ./hoops { Hoops, Side }
+import ./noises
 import ./pace
 
 pub var bench = Bench.dipped(Hoops {})
@@ -20,13 +21,14 @@ task start_still {
 pub fn advance(real_seconds: F64) {
   if not @is_paused {
     @bench.advance(pace.bench_seconds(real_seconds, @bench.film, @is_slow))
+    noises.follow_events(@bench.take_news())
   }
 }
 
 pub fn toggle_pause() { @is_paused = not @is_paused }
 pub fn toggle_slow_motion() { @is_slow = not @is_slow }
 
-pub fn dip() { act((edit it) => it = Bench.dipped(it.wanted)) }
+pub fn dip() { act((edit it) => it.dip()) }
 pub fn set_gap(gap: F64) { act((edit it) => it.aim(it.wanted.with_gap(gap))) }
 
 pub fn set_radius(side: Side, radius: F64) {
@@ -52,5 +54,6 @@ pub fn pop(piece: Piece, at: Place) {
 // Whatever is done to the bench ends a pause, or it would seem to have done nothing.
 fn act(change: fn(edit Bench)) {
   change(edit @bench)
+  noises.follow_events(@bench.take_news())
   @is_paused = false
 }

@@ -1,6 +1,5 @@
 // A small plip for each thing that happens to the film.
 import ./bench { Event }
-import ./lab
 import ./speaker { Speaker }
 
 pub var is_on = false
@@ -10,10 +9,10 @@ pub fn toggle() {
   play(:popped(:bubble))
 }
 
-task follow_events {
-  restart on lab.bench.latest
+pub fn follow_events(events: [Event]) {
+  claim play.calls.size == events.size
 
-  play(lab.bench.latest)
+  for event in events { play(event) }
 }
 
 // A plip slides from one pitch to another, in hertz. Smaller things are higher.

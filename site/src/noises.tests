@@ -1,4 +1,4 @@
-import test_tabs { BrowserTab, becomes_true, wait }
+import test_tabs { BrowserTab, becomes_true, role, wait }
 import ./visit { headline, open_bench, states }
 
 type QuietSpeaker {}
@@ -8,6 +8,9 @@ QuietSpeaker is Speaker {
 }
 
 with test_tabs, Speaker = QuietSpeaker {}
+
+// The button's tooltip says "Sound" too.
+const sound = role(:button, "Sound")
 
 const dip = (180.0, 420.0)
 const join = dip
@@ -20,10 +23,12 @@ fn heard() -> List<(F64, F64)> {
   Speaker.plip.calls.map(call => (call.args.from, call.args.to))
 }
 
-// Turning the sound on makes a tiny pop, to show that it works.
+// Turning the sound on makes a tiny pop, to show that it works. Nobody looks at the stage here, and
+// a small one is quick to paint.
 fn open_with_sound() -> BrowserTab {
-  tab = open_bench()
-  tab.click("Sound")
+  tab = open_bench(settling: 0s)
+  tab.resize(320, 240)
+  tab.click(sound)
   tab
 }
 
@@ -60,7 +65,7 @@ test "the page is silent until the sound is turned on, and saves nothing up" {
   try_everything(tab)
   expect heard().is_empty()
 
-  tab.click("Sound")
+  tab.click(sound)
   wait(1s)
   expect heard() == [tiny_pop]
 }
@@ -68,7 +73,7 @@ test "the page is silent until the sound is turned on, and saves nothing up" {
 test "once the sound is turned off again, a snap, a pop and a dip are silent" {
   set_time_limit(120s)
   tab = open_with_sound()
-  tab.click("Sound")
+  tab.click(sound)
   tab.type("Gap", "90")
   expect becomes_true(5s, () => states(tab) == "capped capped")
   tab.click("Dry finger")
@@ -96,19 +101,21 @@ test "each press of Dip again makes one plip, and the snap makes one more" {
 }
 
 type Move = dip | touch | pull | close | toggle
-type Moves = List<Move> where it.size <= 8
 
-test "whatever is done, and in any order, each event makes one plip if the sound is on" (
-  moves: Moves,
-) {
-  set_time_limit(240s)
+// Every run of three moves, end to end, since opening a page for each would take minutes.
+fn every_run() -> List<Move> {
+  Move.all.flat_map(a => Move.all.flat_map(b => Move.all.flat_map(c => [a, b, c])))
+}
+
+test "whatever is done, and in any order, each event makes one plip if the sound is on" {
+  set_time_limit(400s)
   tab = open_with_sound()
   tab.click("Dry finger")
 
   // `pieces` has the plip that each piece would pop with, in the order that the key touches them.
   var pieces: List<(F64, F64)> = [pop], has_sleeve = true
   var expected: List<(F64, F64)> = [tiny_pop], is_heard = true
-  for move in moves {
+  for move in every_run() {
     var plip: (F64, F64)? = none
     match move {
       :dip => {
@@ -133,7 +140,7 @@ test "whatever is done, and in any order, each event makes one plip if the sound
         if pieces.size == 3 { (plip, pieces, has_sleeve) = (join, [pop], true) }
       }
       :toggle => {
-        tab.click("Sound")
+        tab.click(sound)
         (plip, is_heard) = (tiny_pop, not is_heard)
       }
     }
@@ -147,7 +154,6 @@ test "each piece that drains makes a plip" {
   set_time_limit(400s)
   tab = open_with_sound()
   tab.type("Gap", "80")
-  tab.resize(320, 240)
   expect becomes_true(5m, () => headline(tab) == "The bubble drained away.")
   expect states(tab) == "bare bare" and heard() == [tiny_pop, snap, pop, pop, tiny_pop]
 }
