@@ -2,6 +2,7 @@ import math { pi }
 import ./film { HoopState }
 import ./hoops { Side }
 import ./layout { Bearing }
+import ./liquid { Liquid }
 import ./profile { Profile }
 import ./words
 
@@ -262,6 +263,33 @@ test "as time passes, every kind of piece drains and pops, and the others stay" 
   expect bench.latest == :drained(piece)
     and Piece.all.filter(other => bench.film.has(other)) == others
   expect words.caption(bench).0 == "The {piece.label} drained away."
+}
+
+// A skin's disc reaches 70 cells from the middle of its square grid.
+fn average_over_disc(liquid: Liquid) -> F64 {
+  var total = 0.0, count = 0.0
+  for i, cell in liquid.thickness.cells {
+    if (F64(i % 144) - 71.5).hypot(F64(i / 144) - 71.5) > 70.0 { continue }
+    total += cell
+    count += 1.0
+  }
+
+  total / count
+}
+
+test "a skin that's left alone goes in the frame in which its disc falls to 45 nm" {
+  set_time_limit(240s)
+  piece = each(Piece.left_skin, :right_skin)
+  var bench = opened()
+  bench.slide_to(80.0)
+  while bench.film.shape_of(piece) is some(shape) {
+    var liquid = copy bench.film.liquid_of(piece) else panic("it has no liquid")
+    liquid.flow(shape.area(), 0.05)
+    bench.flow(piece, 0.05)
+    expect bench.film.has(piece) == (average_over_disc(liquid) > 45.0)
+  }
+
+  expect bench.latest == :drained(piece)
 }
 
 test "pieces that go in one frame are each reported, and only once" {
