@@ -33,6 +33,40 @@ test "settling moves liquid from the top to the bottom, and loses none" {
   expect liquid.at(0.3, 0.0).is_near(539.5, 0.5) and liquid.at(0.3, 0.5).is_near(660.5, 0.5)
 }
 
+type Nanometers = Int where 5 <= it <= 1600
+
+fn even_disc(on_film: Nanometers, off_film: Nanometers) -> Liquid {
+  Liquid.filled_by(
+    :disc,
+    1.0,
+    place => F64(if Layout.disc.along(place) >= 0.0 { on_film } else { off_film }),
+  )
+}
+
+test "liquid that's off a skin doesn't count toward its average, or settle into it" (
+  on_film: Nanometers,
+  off_film: Nanometers,
+) {
+  var liquid = Liquid { ..even_disc(on_film, off_film), age: 3.0 }
+  expect liquid.average() == F64(on_film) and liquid.has_drained() == (on_film <= 45)
+
+  var plain = even_disc(on_film, on_film)
+  liquid.drain(1.0, 0.05)
+  plain.drain(1.0, 0.05)
+  expect liquid.at(0.5, 0.3) == plain.at(0.5, 0.3)
+}
+
+test "each cell that's on the film counts equally toward the average, whatever the piece" {
+  layout = each(Layout.tube, :disc, :ball)
+  liquid = Liquid.filled_by(layout, 1.0, place => 5.0 + place.column * place.row % 997.0)
+  var on_film = List<F64>()
+  for i, cell in liquid.thickness.cells {
+    if layout.along(Place.of(i % layout.columns, i / layout.columns)) >= 0.0 { on_film.push(cell) }
+  }
+
+  expect liquid.average() == math.sum(on_film) / F64(on_film.size)
+}
+
 test "stretching thins a film, and letting it back thickens it again" {
   var liquid = even(:ball)
   liquid.flow(2.0, 0.0)
