@@ -45,7 +45,7 @@ For any sizes, a freshly dipped open sleeve that's eased to the figure at 1 mm a
   - A sleeve's two edges always lie on the hoops, and a skin always reaches from its wire to the axis.
   - Two skins join exactly when their hoops come together, with or without the bubble. Neither time nor motion puts film on a bare hoop.
   - A pop removes all of one piece and nothing else. A stir, a puff, a sip or a use of the lids removes nothing by itself. With the lids off, only a pop or draining leaves a hoop bare, though stretching a film thins it, and can finish off one that has nearly drained.
-  - A piece drains away exactly when it's at least 3 seconds old and its liquid has flowed down to an average of 45 nm or less, and takes no other with it.
+  - A piece drains away exactly when it's at least 3 seconds old and its liquid has flowed down to an average of 45 nm or less, and takes no other with it. Working out that average, from only the liquid that's on the film, is only tested.
   - Unless the hoops are dipped, no piece blinks out. It turns into other film, or else it leaves mist, as the bubble does when the skins join. Nothing else makes mist.
   - The latest event, which the caption reports, always fits the pieces that there are.
 - **Proved** (lab.stet, app.stet): only a dry finger pops the film, and only a wet one stirs it. This rests on Stet's experimental model of a page.

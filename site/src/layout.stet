@@ -42,6 +42,13 @@ pub fn Layout.along(self, place: Place) -> F64 {
   }
 }
 
+// How many cells are off the film at each end of a row of a disc's grid.
+pub fn disc_margin(row: Int) -> Int {
+  height = F64(row) - disc_center.row
+  half_width = max(disc_radius * disc_radius - height * height, 0.0).sqrt()
+  (disc_center.column - half_width).ceil().to_int() else panic("the margin isn't a number")
+}
+
 pub fn Layout.bearing(self, place: Place) -> Bearing {
   offset = place - disc_center
   match self {

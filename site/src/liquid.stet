@@ -2,7 +2,7 @@
 import math { tau }
 import ./current { Current }
 import ./grid { Grid, Place }
-import ./layout { Bearing, Layout }
+import ./layout { Bearing, Layout, disc_margin }
 import ./optics { thickest }
 import ./scatter { scatter }
 
@@ -66,7 +66,20 @@ fn Liquid.filled_by(layout: Layout, area: F64, thickness_at: fn(Place) -> F64) -
   Liquid { layout, thickness, current: Current.still(layout), area }
 }
 
-pub fn Liquid.average(self) -> F64 { @thickness.average() }
+// Only liquid that's on the film counts, which leaves out the corners of a disc's grid.
+pub fn Liquid.average(self) -> F64 {
+  if @layout != :disc { return @thickness.average() }
+
+  var total = 0.0, count = 0
+  for row in 0..@layout.rows {
+    (margin, columns) = (disc_margin(row), @layout.columns)
+    on_film = @thickness.cells[row * columns + margin..(row + 1) * columns - margin]
+    total += math.sum(on_film)
+    count += on_film.size
+  }
+
+  total / F64(count)
+}
 
 pub fn Liquid.has_drained(self) -> Bool {
   @age >= shortest_life and @average() <= drained_thickness
