@@ -46,11 +46,11 @@ For any sizes, a freshly dipped open sleeve that's eased to the figure at 1 mm a
   - Two skins join exactly when their hoops come together, with or without the bubble. Neither time nor motion puts film on a bare hoop.
   - A pop removes all of one piece and nothing else. A stir, a puff, a sip or a use of the lids removes nothing by itself. With the lids off, only a pop or draining leaves a hoop bare, though stretching a film thins it, and can finish off one that has nearly drained.
   - A piece drains away exactly when it's at least 3 seconds old and its liquid has flowed down to an average of 45 nm or less, and takes no other with it. Working out that average, from only the liquid that's on the film, is only tested.
-  - Unless the hoops are dipped, no piece blinks out. It turns into other film, or else it leaves mist, as the bubble does when the skins join. Nothing else makes mist.
+  - A pop, a step of the motion or a flow of the liquid makes mist exactly when it takes away a piece that doesn't turn into other film. So the bubble leaves mist when the skins join, and the sleeve is then the only film.
   - The latest event, which the caption reports, always fits the pieces that there are.
 - **Proved** (lab.stet, app.stet): only a dry finger pops the film, and only a wet one stirs it. This rests on Stet's experimental model of a page.
 - **Proved** (mesh.stet): the tiles that are painted and pointed at are a full set for each piece that there is, and none for any other.
-- **Only tested:** where those tiles land, and so that a finger finds the piece that's under it and the stage shows it. So are that a dry finger does pop and a wet one does stir, that a stir stays where it's made, that the keys do what a mouse does, the hoops' glide, how fast the liquid drains, the caption's words, the lids, the red marks, the glow on a hoop, and that mist shows where its piece was, and clears.
+- **Only tested:** where those tiles land, and so that a finger finds the piece that's under it and the stage shows it. So are that a dry finger does pop and a wet one does stir, that a stir stays where it's made, that the keys do what a mouse does, the hoops' glide, how fast the liquid drains, the caption's words, the lids, the red marks, the glow on a hoop, and that mist lasts to be seen, shows where its piece was, and clears.
 
 ### Equal thickness at an equal viewing angle gives the same color
 
@@ -64,7 +64,7 @@ The rule is about each layer of film, and the proof stops at the picture, which 
 The events are a dip, a snap, a burst, a pop, a piece draining away and the skins joining. Turning the sound on makes a plip too, to show that it works.
 
 - **Proved** (bench.stet): a dip adds one event to the bench's news. So does each pop, step of the motion or flow of the liquid that changes which pieces there are, and one that doesn't adds none. Taking the news gives all of it, once.
-- **Proved** (noises.stet, app.stet): the speaker is asked for one plip for each event that's passed on while the sound is on, and is never used while it's off.
+- **Proved** (noises.stet, app.stet): the speaker is asked for one plip for each event that's passed on while the sound is on, and is never used while it's off. This too rests on Stet's model of a page.
 - **Only tested:** that the page passes the news on after each frame and each action, that the button turns the sound on and off, and each plip's pitch. The tests listen at a fake speaker, so nothing checks the tone that the real one makes (speaker.stet).
 
 ## Choices that the brief left open
