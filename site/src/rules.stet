@@ -18,6 +18,4 @@ pub spec fn is_swollen(shape: Profile, hoops: Hoops) -> Bool {
 pub spec fn is_tiny(radius: F64) -> Bool { 3.5 <= radius <= 7.0 }
 
 // The film has lasted for 3 seconds, and on average it's 45 nm thick or less.
-pub spec fn is_drained(liquid: Liquid) -> Bool {
-  liquid.age >= 3.0 and liquid.average() <= 45.0
-}
+pub spec fn is_drained(liquid: Liquid) -> Bool { liquid.age >= 3.0 and liquid.average() <= 45.0 }
