@@ -67,6 +67,19 @@ The events are a dip, a snap, a burst, a pop, a piece draining away and the skin
 - **Proved** (noises.stet, app.stet): the speaker is asked for one plip for each event that's passed on while the sound is on, and is never used while it's off. This too rests on Stet's model of a page.
 - **Only tested:** that the page passes the news on after each frame and each action, that the button turns the sound on and off, and each plip's pitch. The tests listen at a fake speaker, so nothing checks the tone that the real one makes (speaker.stet).
 
+### The timeline holds what was watched, and tells one story
+
+- It holds every frame of the last 15 seconds, as they were watched, and the latest snap from 2 seconds before to 1 second after, however old that is. Paused or hidden time doesn't count, and a dip doesn't clear it. It takes 100 MB at most.
+- A frame that's seen again is exactly as it was, and looking back never changes the present. The view, the finger, slow motion and the sound aren't rewound.
+- Doing anything to the bench in the past makes that frame the present. Nothing that came after it is ever shown, marked or heard again.
+- Each event has a mark, which leads to the last frame before it. An event plips each time that it's played through, and sliding, stepping and jumping are silent.
+- The chart's trail is the sleeve's path over the 3 seconds up to the frame that's shown. It never joins one sleeve's path to another's.
+
+### The film is easy to see
+
+- A new skin's middle is a smooth patch of color, and the rail says that its numbers give the gap.
+- On a phone of 390 by 800, the film stays in view, at the full width's scale, while the air buttons, the sliders and the timeline are worked.
+
 ## Choices that the brief left open
 
 - A hoop can't be both capped and joined, so air is trapped by lids and not by skins. They come off when the sleeve goes.
