@@ -33,6 +33,11 @@ const fingertip = 8.0
 const wetness = 6.0
 const strongest_stir = 30.0
 
+// A new skin has an even patch in its middle, which fades into the sleeve's pattern between these
+// shares of its radius.
+const patch_radius = 0.12
+const pattern_radius = 0.5
+
 // `area` is the film's area when the liquid was last spread over it.
 pub data Liquid { layout: Layout, thickness: Grid, current: Current, area: F64, age: F64 = 0.0 }
 
@@ -51,10 +56,27 @@ pub fn Liquid.fresh(area: F64) -> Liquid {
 // The liquid of a stretch of this film, laid out for a new piece. `from` and `to` are shares of the
 // way along this film's profile, and become the two ends of the new one's.
 pub fn Liquid.part(self, from: F64, to: F64, layout: Layout, area: F64) -> Liquid {
+  middle = @average_around(to)
   Liquid.filled_by(layout, area, place => {
-    along = from + (to - from) * max(layout.along(place), 0.0)
-    @thickness.sample(@layout.place(along, layout.bearing(place)))
+    along = max(layout.along(place), 0.0)
+    carried = @thickness.sample(@layout.place(from + (to - from) * along, layout.bearing(place)))
+    if layout == :disc { carried + (middle - carried) * mixing(1.0 - along) } else { carried }
   })
+}
+
+// A whole ring of the sleeve closes to one point of a skin, so its liquid mixes there. This is how
+// well it has mixed at a share of the skin's radius.
+fn mixing(radius: F64) -> F64 {
+  inward = ((pattern_radius - radius) / (pattern_radius - patch_radius)).clamp(0.0, 1.0)
+  inward * inward * (3.0 - 2.0 * inward)
+}
+
+fn Liquid.average_around(self, along: F64) -> F64 {
+  ring = List.filled_by(
+    @layout.rows,
+    row => @thickness.sample(@layout.place(along, Bearing(F64(row) / F64(@layout.rows)))),
+  )
+  math.sum(ring) / F64(ring.size)
 }
 
 fn Liquid.filled_by(layout: Layout, area: F64, thickness_at: fn(Place) -> F64) -> Liquid {

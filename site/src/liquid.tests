@@ -83,6 +83,23 @@ test "a skin keeps the pattern of its own end of the sleeve" {
   expect disc.at(0.5, 0.25).is_near(400.0 + 150.0 + 72.0, 0.5)
 }
 
+test "a new skin's middle is a smooth patch, as thick as the waist was on average" {
+  wedge = Liquid.filled_by(:tube, 1.0, place => 880.0 - 570.0 * Layout.tube.height(place.row))
+  disc = wedge.part(each(0.0, 1.0), 0.5, :disc, 1.0)
+  for step in 0..24 {
+    turns = F64(step) / 24.0
+    expect disc.at(0.98, turns).is_near(880.0, 0.1) and disc.at(0.9, turns).is_near(880.0, 1.0)
+  }
+
+  // There's no edge to the patch, and further out the wedge is all there.
+  for step in 1..=70 {
+    (inner, outer) = (F64(step) / 70.0, F64(step - 1) / 70.0)
+    expect disc.at(inner, 0.5).is_near(disc.at(outer, 0.5), 35.0)
+  }
+
+  expect disc.at(0.4, 0.5) - disc.at(0.4, 0.0) > 1000.0
+}
+
 // The average height of the film that's much thinner than the rest.
 fn Liquid.height_of_patch(self) -> F64 {
   var total = 0.0, count = 0.0
