@@ -27,6 +27,14 @@ pub fn draw_rail(pen: CanvasRenderingContext2D, lens: Lens) {
   }
 }
 
+// Says what the rail's numbers are. That goes under them, unless the stage is too low.
+pub fn label_rail(pen: CanvasRenderingContext2D, lens: Lens, stage_height: F64) {
+  numbers = Point { y: 5.6 * lens.scale + 12.0 }
+  under = on_rail(0.0, lens) + numbers + Point { y: 15.0 }
+  beside = on_rail(-rail_end, lens) + numbers - Point { x: 42.0 }
+  write(pen, "Gap, in mm", if under.y + 3.0 <= stage_height { under } else { beside }, "#8d96b3")
+}
+
 // Marks the parts of the rail that are past a gap.
 pub fn draw_limit(pen: CanvasRenderingContext2D, gap: F64, lens: Lens) {
   for side in Side.all {

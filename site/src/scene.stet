@@ -25,6 +25,7 @@ pub fn draw(pen: CanvasRenderingContext2D, sheet: OffscreenCanvas, bench: Bench,
   pen.fill_style = backdrop
   pen.fill_rect(0, 0, shot.camera.width + 1.0, shot.camera.height + 1.0)
   hardware.draw_rail(pen, lens)
+  hardware.label_rail(pen, lens, shot.camera.height)
   if bench.film.has(:sleeve) and not bench.is_sealed() {
     hardware.draw_limit(pen, catenoid.widest_gap(bench.hoops), lens)
   }

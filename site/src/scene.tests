@@ -123,3 +123,22 @@ test "a popped sleeve leaves a mist on the stage, and soon nothing" {
   wait(1500ms)
   expect heights.count(y => is_drawn(tab, 0.0, y)) == 0
 }
+
+// How many of 60 pixels in a row have any of the rail's lettering.
+fn ink_in_row(tab: BrowserTab, middle: F64, y: F64) -> Int {
+  List.filled_by(60, i => middle + F64(i - 30)).count(x => tab.color_at(stage, x, y).b > 60)
+}
+
+test "the rail's numbers have a label under them, or beside them if the stage is low" {
+  set_time_limit(120s)
+  tab = open_bench(settling: 0s)
+  tab.resize(1000, 700)
+  wait(200ms)
+  (middle, rail) = on_stage(tab, 0.0, -81.0)
+  expect ink_in_row(tab, middle, rail + 40.0) > 15
+
+  tab.resize(800, 300)
+  wait(200ms)
+  (end, level) = on_stage(tab, -86.0, -81.0)
+  expect ink_in_row(tab, end - 42.0, level + 15.0) > 15
+}
