@@ -2,6 +2,7 @@ import icons { Icon }
 import site
 import widgets/tooltips
 import ./bench { Bench }
+import ./frame
 import ./hand
 import ./keys
 import ./lab
@@ -15,9 +16,10 @@ const config = site.Config { base: "./", wasm: ["site/src/engine"] }
 
 with Speaker = BrowserSpeaker {}
 
-// The film can only be touched by way of the two functions that ask which finger it is.
-claim never uses Bench.pop except [lab.pop]
-claim never uses Bench.stir except [lab.stir]
+// The film can only be touched by way of the function that asks which finger it is.
+claim never uses Bench.pop except [frame.perform]
+claim never uses Bench.stir except [frame.perform]
+claim never uses frame.perform except [lab.act, lab.advance]
 
 // Every sound comes from the one function that asks whether the sound is on.
 claim never uses Speaker except [noises.play]

@@ -16,3 +16,8 @@ test "time runs true for a resting sleeve, lingers on its snap, and then picks u
   bench.move(0.5)
   expect bench_seconds(0.02, bench.film, false) == 0.02
 }
+
+test "a slow frame is watched in full, but a spell in a hidden tab counts as one short frame" {
+  expect watched(0.02) == 20ms and watched(0.25) == 250ms
+  expect watched(each(0.5, 600.0)) == 50ms
+}

@@ -1,0 +1,47 @@
+// All that the page shows of one moment, and the steps that lead from one moment to the next. The
+// same step from the same frame always gives the same frame, which is what lets the page rewind.
+import ./bench { Bench, Breath, Event }
+import ./film { Piece }
+import ./grid { Place }
+import ./hoops { Hoops }
+
+// Something that's done to the bench.
+pub type Action =
+  | dip
+  | aim(Hoops)
+  | set_lids(Bool)
+  | pump(Breath)
+  | stir(Piece, Place?, Place)
+  | pop(Piece, Place)
+
+// The bench runs for `seconds`, which take `watched` to watch.
+pub data Wait { seconds: F64, watched: Duration }
+
+pub type Step = act(Action) | wait(Wait)
+
+// `time` is how long the film has been watched, and `news` is what the latest step brought about.
+pub data Frame { bench: Bench, time: Duration = 0s, news: List<Event> = [] }
+
+pub fn Frame.after(take self, step: Step) -> Frame {
+  match step {
+    :act(action) => perform(edit @bench, action)
+    :wait(wait) => {
+      @bench.advance(wait.seconds)
+      @time += wait.watched
+    }
+  }
+
+  @news = @bench.take_news()
+  self
+}
+
+fn perform(edit bench: Bench, action: Action) {
+  match action {
+    :dip => bench.dip()
+    :aim(wanted) => bench.aim(wanted)
+    :set_lids(are_on) => bench.set_lids(are_on)
+    :pump(breath) => bench.pump(breath)
+    :stir(piece, from, to) => bench.stir(piece, from, to)
+    :pop(piece, at) => bench.pop(piece, at: at)
+  }
+}
