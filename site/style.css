@@ -161,6 +161,7 @@ aside h2 {
 .axes { fill: none; stroke: #414962 }
 .beyond { fill: #ff6b5e1c }
 .curve { fill: none; stroke: #d9b060; stroke-width: 2 }
+.trail { fill: none; stroke: #62dcc4; stroke-width: 1.5; stroke-linejoin: round }
 
 .color-chart {
   display: grid;

@@ -4,6 +4,7 @@ import ./bench { Bench, Breath, Event }
 import ./film { Piece }
 import ./grid { Place }
 import ./hoops { Hoops }
+import ./trail { Trail }
 
 // Something that's done to the bench.
 pub type Action =
@@ -20,7 +21,7 @@ pub data Wait { seconds: F64, watched: Duration }
 pub type Step = act(Action) | wait(Wait)
 
 // `time` is how long the film has been watched, and `news` is what the latest step brought about.
-pub data Frame { bench: Bench, time: Duration = 0s, news: List<Event> = [] }
+pub data Frame { bench: Bench, trail: Trail = Trail {}, time: Duration = 0s, news: List<Event> = [] }
 
 pub fn Frame.after(take self, step: Step) -> Frame {
   match step {
@@ -32,6 +33,7 @@ pub fn Frame.after(take self, step: Step) -> Frame {
   }
 
   @news = @bench.take_news()
+  @trail.follow(@bench, @news, @time)
   self
 }
 

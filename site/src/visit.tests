@@ -21,6 +21,16 @@ pub fn figure(tab: BrowserTab, label: Str) -> F64 {
   tab.texts(css(".figures dd"))[position].cut(' ').0.to_float() else panic("it has no number")
 }
 
+// Each unbroken line of the chart's trail, as gaps and waists in millimeters.
+pub fn trail_lines(tab: BrowserTab) -> List<List<(F64, F64)>> {
+  path = tab.attribute(css(".trail"), "d") else panic("there's no trail")
+  path.split('M').list()[1..].map(line => line.split('L').list().map(point => {
+    (across, down) = point.cut(',')
+    (some(x), some(y)) = (across.to_float(), down?.to_float()) else panic("it isn't a point")
+    ((x - 28.0) * 160.0 / 268.0, (96.0 - y) * 120.0 / 90.0)
+  }))
+}
+
 // Where a place on the bench is on the stage, until the view is turned. This repeats the camera's
 // sums in another form, so that a slip in those shows.
 pub fn on_stage(tab: BrowserTab, x: F64, y: F64, z: F64 = 0.0) -> (F64, F64) {

@@ -1,7 +1,9 @@
-// A graph of the waist that an open sleeve settles to at each gap, with a dot for the real sleeve.
+// A graph of the waist that an open sleeve settles to at each gap, with a dot for the real sleeve
+// and a trail behind it.
 import ./catenoid
 import ./hoops { Hoops, most_gap, most_radius }
 import ./lab
+import ./trail { Trail }
 
 const left = 28.0
 const right = 296.0
@@ -30,11 +32,22 @@ pub view WaistChart() {
       <rect class="beyond" x={@limit} y={top} width={right - @limit} height={bottom - top}/>
       <text x={(@limit + right) / 2.0} y="22" text-anchor="middle">"needs trapped air"</text>
       <polyline class="curve" points={@curve}/>
+      <path class="trail" d={path_of(lab.frame.trail)}/>
       if lab.bench.film is :joined(sleeve) {
         <circle cx={x_of(lab.bench.hoops.gap)} cy={y_of(sleeve.narrowest_radius())} r="4"/>
       }
     </svg>
   </section>
+}
+
+fn path_of(trail: Trail) -> Text {
+  var path = ""
+  for i, point in trail.points {
+    path.add(if i == 0 or point.is_start { "M" } else { "L" })
+    path.add("{x_of(point.gap)},{y_of(point.radius)}")
+  }
+
+  path
 }
 
 fn x_of(gap: F64) -> F64 { (left + (right - left) * gap / most_gap).round_to(1) }
