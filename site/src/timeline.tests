@@ -1,0 +1,118 @@
+import ./bench { Bench }
+import ./frame { Action, Wait }
+import ./grid { Place }
+import ./hoops { Hoops }
+
+// Hoops of 40 mm, which snap soon after they're pulled.
+const small = Hoops { left: 20.0, right: 20.0 }
+
+fn fresh() -> Timeline { Timeline(Frame { bench: Bench.dipped(small) }) }
+
+fn Timeline.act(edit self, action: Action) { @record(:act(action), true) }
+
+fn Timeline.watch(edit self, time: Duration, frame_time: Duration = 100ms) {
+  for _ in 0..time / frame_time {
+    @record(:wait(Wait { seconds: 0.05, watched: frame_time }), true)
+    @drop_old()
+  }
+}
+
+// Returns the time of the snap.
+fn Timeline.snap(edit self) -> Duration {
+  @act(:aim(small.with_gap(60.0)))
+  while @present.bench.film.has(:sleeve) { @watch(100ms) }
+  @present.time
+}
+
+// Bare hoops make a long wait quick to test.
+fn Timeline.clear(edit self) {
+  @act(:pop(:sleeve, Place {}))
+  @act(:pop(:left_skin, Place {}))
+  @act(:pop(:right_skin, Place {}))
+}
+
+fn Timeline.cursor_at(self, index: Int) -> Cursor {
+  var cursor = @at_present()
+  @seek(edit cursor, index)
+  cursor
+}
+
+fn Timeline.time_at(self, index: Int) -> Duration { @entries[index].time }
+fn Timeline.events(self) -> List<Event> { @marks().map(mark => mark.event) }
+
+test "each frame comes back as it was, going either way" {
+  var timeline = fresh()
+  var seen: List<Frame> = [timeline.present]
+  for action in [
+    Action.stir(:sleeve, none, Place.of(40, 70)),
+    :pump(:puff),
+    :pop(:sleeve, Place {}),
+  ] {
+    timeline.act(action)
+    for i in 0..5 {
+      timeline.record(:wait(Wait { seconds: 0.02, watched: 40ms }), i > 0)
+      seen.push(timeline.present)
+    }
+  }
+
+  expect timeline.last() == 15 and timeline.entries.count(entry => entry.whole is not none) == 5
+  var cursor = timeline.at_present()
+  for index in List.filled_by(31, i => (15 - i).abs()) {
+    timeline.seek(edit cursor, index)
+    expect cursor.index == index and cursor.frame == seen[index]
+  }
+}
+
+test "it holds every frame of the last 15 seconds and little more, at any frame rate" {
+  frame_time = each(4ms, 16667us, 250ms)
+  var timeline = fresh()
+  timeline.clear()
+  timeline.watch(20s, frame_time: frame_time)
+  span = timeline.present.time - timeline.time_at(0)
+  expect 15s < span <= 15150ms + frame_time and timeline.last() == span / frame_time
+  expect timeline.entries.count(entry => entry.whole is not none) <= 102
+  expect timeline.breaks().is_empty() and timeline.marks().is_empty()
+}
+
+test "an old snap stays beyond a break, until there's a later one" {
+  set_time_limit(120s)
+  var timeline = fresh()
+  timeline.watch(3s)
+  time = timeline.snap()
+  timeline.watch(1100ms)
+  timeline.clear()
+  timeline.watch(40s)
+  (first, last) = timeline.snap_stretch() else panic("the snap has gone")
+  expect timeline.time_at(first) == time - 2100ms and timeline.time_at(last) == time + 1s
+  expect first <= 1 and timeline.breaks() == [last + 1] and timeline.events() == [:snapped]
+
+  before = timeline.marks()[0].index
+  expect timeline.cursor_at(before).frame.bench.film.has(:sleeve)
+  expect timeline.cursor_at(before + 1).frame.bench.latest == :snapped
+
+  timeline.act(:dip)
+  _ = timeline.snap()
+  expect timeline.breaks().is_empty() and timeline.events() == [:dipped, :snapped]
+}
+
+test "cutting off a snap makes the one before it the latest" {
+  var timeline = fresh()
+  time = timeline.snap()
+  timeline.watch(1s)
+  timeline.act(:dip)
+  _ = timeline.snap()
+  timeline.cut_to(timeline.cursor_at(timeline.marks()[2].index))
+  expect timeline.events() == [:snapped, :dipped] and timeline.present.bench.film.has(:sleeve)
+
+  timeline.clear()
+  timeline.watch(20s)
+  expect timeline.snap_stretch().map(((_, last)) => timeline.time_at(last)) == time + 1s
+}
+
+test "events that share a frame each have a mark" {
+  var timeline = fresh()
+  timeline.act(:dip)
+  timeline.record(:act(:dip), false)
+  [one, other] = timeline.marks() else panic("there aren't two marks")
+  expect timeline.last() == 1 and (one.index, other.index) == (0, 0) and one.id != other.id
+}
