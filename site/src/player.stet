@@ -1,0 +1,112 @@
+// Which frame of the timeline is shown, and whether it's running.
+import ./bench { Event }
+import ./frame { Action, Frame, Wait }
+import ./timeline { Cursor, Timeline }
+
+// A look back. `spare` is time that has passed and hasn't been played, and a replay pauses at
+// `stop`.
+data Visit { cursor: Cursor, was_paused: Bool, spare: Duration = 0s, stop: Int? = none }
+
+// `is_seen` is false from when something's done to the bench until the screen's next frame.
+pub type Player {
+  pub readonly timeline: Timeline,
+  pub readonly is_paused: Bool,
+  visit: Visit? = none,
+  is_seen: Bool = true,
+}
+
+pub fn Player.new(first: Frame, is_paused: Bool = false) -> Player {
+  Player { timeline: Timeline(first), is_paused }
+}
+
+pub fn Player.shown(self) -> read Frame {
+  if @visit is some(visit) { visit.cursor.frame } else { @timeline.present }
+}
+
+pub fn Player.index(self) -> Int { @visit?.cursor.index else @timeline.last() }
+
+// A look back goes on even at the timeline's last frame, so that it can still end as it began.
+pub fn Player.is_looking_back(self) -> Bool { @visit is not none }
+
+// It's none at the present.
+pub fn Player.time_ago(self) -> Duration? {
+  if @index() == @timeline.last() { none } else { @timeline.present.time - @shown().time }
+}
+
+// An index that's past either end means that end.
+pub fn Player.go_to(edit self, index: Int) {
+  was_paused = @visit?.was_paused else @is_paused
+  var cursor = @visit.take()?.cursor else @timeline.at_present()
+  @timeline.seek(edit cursor, index.clamp(0, @timeline.last()))
+  @visit = Visit { cursor, was_paused }
+  @is_paused = true
+}
+
+pub fn Player.back_to_now(edit self) {
+  if @visit.take() is some(visit) { @is_paused = visit.was_paused }
+}
+
+pub fn Player.toggle_pause(edit self) {
+  @is_paused = not @is_paused
+  if edit @visit is some(visit) { visit.stop = none }
+}
+
+pub fn Player.replay_snap(edit self) {
+  (first, last) = @timeline.snap_stretch() else return
+  @go_to(first)
+  if edit @visit is some(visit) { visit.stop = last }
+  @is_paused = false
+}
+
+// Makes the frame that's shown the present, and lets it run.
+pub fn Player.go_on(edit self) {
+  if @visit.take() is some(visit) {
+    @timeline.cut_to(visit.cursor)
+    @is_seen = true
+  }
+
+  @is_paused = false
+}
+
+// Whatever is done to the bench ends a pause, or it would seem to have done nothing. This and
+// `advance` return the events to be heard.
+pub fn Player.act(edit self, action: Action) -> List<Event> {
+  @go_on()
+  @timeline.record(:act(action), @is_seen)
+  @is_seen = false
+  @timeline.present.news
+}
+
+// Lets one of the screen's frames pass.
+pub fn Player.advance(edit self, wait: Wait, is_slow: Bool) -> List<Event> {
+  is_new_frame = replace(edit @is_seen, true)
+  if @is_paused { return [] }
+  if @visit is not none {
+    return @play(if is_slow { wait.watched / 4 } else { wait.watched })
+  }
+
+  @timeline.record(:wait(wait), is_new_frame)
+  @timeline.drop_old()
+  @timeline.present.news
+}
+
+fn Player.play(edit self, time: Duration) -> List<Event> {
+  edit visit = @visit else return []
+  end = visit.stop else @timeline.last()
+  var index = visit.cursor.index, heard = List<Event>()
+  visit.spare += time
+
+  // Going to the nearest frame keeps a screen's jitter from skipping one and repeating the next.
+  while index < end and visit.spare * 2 > @timeline.lasted(index + 1) {
+    index += 1
+    visit.spare -= @timeline.lasted(index)
+    heard.extend(@timeline.events_at(index))
+  }
+
+  @timeline.seek(edit visit.cursor, index)
+  if index == end {
+    if visit.stop is none { @visit = none } else { @toggle_pause() }
+  }
+
+  heard
+}
