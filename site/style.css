@@ -7,6 +7,7 @@
   --cream: #f3e6c8;
   --quiet: #9aa3bd;
   --line: #20243a;
+  --past: #8fc7ff;
   --font-heading: "Iowan Old Style", "Palatino Linotype", Palatino, Georgia, serif;
 }
 
@@ -25,7 +26,7 @@ main {
 .theater {
   container-type: inline-size;
   display: grid;
-  grid-template: auto minmax(0, 1fr) auto / minmax(0, 1fr);
+  grid-template: auto minmax(0, 1fr) auto auto / minmax(0, 1fr);
   background: var(--backdrop);
 }
 
@@ -48,6 +49,7 @@ h1 {
 .playback [aria-pressed="true"] { background: #3a3020; color: #ffd98a }
 
 #stage {
+  grid-area: 2 / 1;
   width: 100%;
   height: 100%;
   cursor: move;
@@ -74,6 +76,39 @@ h1 {
   color: var(--cream);
   font: italic 400 1.3rem/1.35 var(--font-heading);
 }
+
+/* The timeline */
+
+/* This lies over the stage, and lets the pointer through. */
+.past {
+  grid-area: 2 / 1;
+  margin-block: 0.25rem;
+  box-shadow: inset 0 0 0 2px var(--past);
+  pointer-events: none;
+}
+
+.past p {
+  width: fit-content;
+  padding: 0.15rem 0.6rem;
+  border-end-end-radius: 0.5rem;
+  background: var(--past);
+  color: var(--backdrop);
+  font-variant-numeric: tabular-nums;
+}
+
+.rewind {
+  display: flex;
+  flex-wrap: wrap;
+  align-items: end;
+  gap: 0.25rem 1rem;
+  padding: 0 1.5rem 0.6rem;
+}
+
+.scrubber { display: flex; flex: 99 1 26rem; align-items: end; gap: 0.25rem; min-width: 0 }
+.scrubber label { line-height: 1.75rem }
+.track { position: relative; flex: 1; min-width: 0 }
+.track input { display: block; width: 100%; height: 1.75rem; margin: 0 }
+.ways { display: flex; flex: 1 1 auto; justify-content: center; gap: 0.4rem }
 
 /* The panel */
 
@@ -202,7 +237,7 @@ aside h2 {
     height: auto;
   }
 
-  .theater { grid-template-rows: auto min(100vw, 70svh) auto }
+  .theater { grid-template-rows: auto min(100vw, 70svh) auto auto }
   .caption { height: 5.25rem }
 
   aside {

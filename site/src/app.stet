@@ -8,8 +8,11 @@ import ./keys
 import ./lab
 import ./noises
 import ./panel { Panel }
+import ./player { Player }
+import ./rewind { PastNotice, Rewind }
 import ./speaker { BrowserSpeaker, Speaker }
 import ./stage { Stage }
+import ./timeline { Timeline }
 import ./words
 
 const config = site.Config { base: "./", wasm: ["site/src/engine"] }
@@ -19,7 +22,10 @@ with Speaker = BrowserSpeaker {}
 // The film can only be touched by way of the function that asks which finger it is.
 claim never uses Bench.pop except [frame.perform]
 claim never uses Bench.stir except [frame.perform]
-claim never uses frame.perform except [lab.act, lab.advance]
+claim never uses Player.act except [lab.act]
+
+// Otherwise an action is only ever taken again, to work out a frame of the past.
+claim never uses frame.perform except [Player.act, Player.advance, Timeline.seek]
 
 // Every sound comes from the one function that asks whether the sound is on.
 claim never uses Speaker except [noises.play]
@@ -36,7 +42,9 @@ view Page() {
         </button>
       </header>
       <Stage/>
+      <PastNotice/>
       <Caption/>
+      <Rewind/>
     </section>
     <Panel/>
     <tooltips.Tooltips/>
@@ -45,7 +53,7 @@ view Page() {
 
 view Playback() {
   <div class="playback">
-    <Toggle label="Pause" is_on={lab.is_paused} on.toggle={lab.toggle_pause()}>
+    <Toggle label="Pause" is_on={lab.player.is_paused} on.toggle={lab.toggle_pause()}>
       <Icon name={icons.pause}/>
     </Toggle>
     <Toggle label="Slow motion" is_on={lab.is_slow} on.toggle={lab.toggle_slow_motion()}>

@@ -3,7 +3,7 @@ import widgets/shortcuts { Command }
 import ./hand
 import ./lab
 
-type Action = dip | swap_finger | touch | pause | slow
+type Action = dip | swap_finger | touch | pause | slow | step_back | step_on
 
 const commands: List<Command<Action>> = [
   Command { id: :dip, label: "Dip the hoops", keys: "d" },
@@ -11,6 +11,8 @@ const commands: List<Command<Action>> = [
   Command { id: :touch, label: "Touch the film", keys: "t" },
   Command { id: :pause, label: "Pause or go on", keys: "p" },
   Command { id: :slow, label: "Slow down or speed up", keys: "s" },
+  Command { id: :step_back, label: "Step back a frame", keys: "," },
+  Command { id: :step_on, label: "Step on a frame", keys: "." },
 ]
 
 var listener = shortcuts.Listener()
@@ -23,6 +25,8 @@ pub fn press(event: KeyEvent) {
     :touch => hand.touch_anywhere()
     :pause => lab.toggle_pause()
     :slow => lab.toggle_slow_motion()
+    :step_back => lab.step(-1)
+    :step_on => lab.step(1)
   }
 }
 

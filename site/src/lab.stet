@@ -7,29 +7,33 @@ import ./hand
 import ./hoops { Hoops, Side }
 import ./noises
 import ./pace
+import ./player { Player }
 
-pub var frame = Frame { bench: Bench.dipped(Hoops {}) }
-pub var is_paused = false
+pub var player = Player(Frame { bench: Bench.dipped(Hoops {}) })
 pub var is_slow = false
 
-pub live bench = @frame.bench
+// The bench in the frame that's shown, which may be in the past.
+pub live bench = @player.shown().bench
 
 // Someone who has asked for less motion gets a still picture of the open sleeve, until they act.
 task start_still {
   if not Window.matches_media("(prefers-reduced-motion: reduce)") { return }
-  @frame.bench.move(1.5)
-  @is_paused = true
+  var opened = copy @bench
+  opened.move(1.5)
+  @player = Player(Frame { bench: opened }, is_paused: true)
 }
 
 pub fn advance(real_seconds: F64) {
-  if not @is_paused {
-    @frame = @frame.after(:wait(pace.wait_of(real_seconds, @bench.film, @is_slow)))
-    noises.follow_events(@frame.news)
-  }
+  noises.follow_events(@player.advance(pace.wait_of(real_seconds, @bench.film, @is_slow), @is_slow))
 }
 
-pub fn toggle_pause() { @is_paused = not @is_paused }
+pub fn toggle_pause() { @player.toggle_pause() }
 pub fn toggle_slow_motion() { @is_slow = not @is_slow }
+
+pub fn go_to(index: Int) { @player.go_to(index) }
+pub fn step(frames: Int) { @player.go_to(@player.index() + frames) }
+pub fn back_to_now() { @player.back_to_now() }
+pub fn go_on() { @player.go_on() }
 
 pub fn dip() { act(:dip) }
 pub fn set_gap(gap: F64) { act(:aim(@bench.wanted.with_gap(gap))) }
@@ -49,13 +53,10 @@ pub fn pop(piece: Piece, at: Place) {
   act(:pop(piece, at))
 }
 
-// Whatever is done to the bench ends a pause, or it would seem to have done nothing.
 fn act(action: Action) {
   // Whichever pointer or key does it, only a wet finger stirs the film, and only a dry one pops it.
   proved require if action is :stir(_, _, _) { hand.finger == :wet }
   proved require if action is :pop(_, _) { hand.finger == :dry }
 
-  @frame = @frame.after(:act(action))
-  noises.follow_events(@frame.news)
-  @is_paused = false
+  noises.follow_events(@player.act(action))
 }

@@ -80,7 +80,9 @@ pub fn Player.act(edit self, action: Action) -> List<Event> {
 // Lets one of the screen's frames pass.
 pub fn Player.advance(edit self, wait: Wait, is_slow: Bool) -> List<Event> {
   is_new_frame = replace(edit @is_seen, true)
-  if @is_paused { return [] }
+
+  // A browser with a coarse clock can give two frames the same time.
+  if @is_paused or wait.watched <= 0s { return [] }
   if @visit is not none {
     return @play(if is_slow { wait.watched / 4 } else { wait.watched })
   }

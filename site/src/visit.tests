@@ -1,5 +1,5 @@
 // Steps and questions that the page's tests share.
-import test_tabs { BrowserTab, TestColor, css, open_blank_tab, wait }
+import test_tabs { BrowserTab, TestColor, css, open_blank_tab, role, wait }
 
 pub const stage = css("#stage")
 
@@ -15,6 +15,11 @@ pub fn open_bench(settling: Duration = 2s) -> BrowserTab {
 
 pub fn headline(tab: BrowserTab) -> Text { tab.texts(css(".caption strong")).join("") }
 pub fn states(tab: BrowserTab) -> Text { tab.texts(css(".state")).join(" ") }
+pub fn past(tab: BrowserTab) -> Text? { tab.texts(css(".past")).first() }
+
+pub fn is_paused(tab: BrowserTab) -> Bool {
+  tab.attribute(role(:button, "Pause"), "aria-pressed") == "true"
+}
 
 pub fn figure(tab: BrowserTab, label: Str) -> F64 {
   position = tab.texts(css(".figures dt")).find(label) else panic("there's no such figure")

@@ -32,7 +32,7 @@ pub view WaistChart() {
       <rect class="beyond" x={@limit} y={top} width={right - @limit} height={bottom - top}/>
       <text x={(@limit + right) / 2.0} y="22" text-anchor="middle">"needs trapped air"</text>
       <polyline class="curve" points={@curve}/>
-      <path class="trail" d={path_of(lab.frame.trail)}/>
+      <path class="trail" d={path_of(lab.player.shown().trail)}/>
       if lab.bench.film is :joined(sleeve) {
         <circle cx={x_of(lab.bench.hoops.gap)} cy={y_of(sleeve.narrowest_radius())} r="4"/>
       }

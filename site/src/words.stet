@@ -102,3 +102,10 @@ pub fn figures(bench: Bench) -> List<Figure> {
 }
 
 pub fn millimeters(length: F64) -> Text { "{length.to_fixed(0)} mm" }
+
+// Hundredths of a second tell one frame from the next.
+pub fn ago(time: Duration) -> Text {
+  hundredths = (time + 5ms) / 10ms
+  seconds = "{hundredths % 6000 / 100}.{(hundredths % 100).zero_pad(2)} s ago"
+  if hundredths < 6000 { seconds } else { "{hundredths / 6000} min {seconds}" }
+}

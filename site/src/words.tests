@@ -41,3 +41,10 @@ test "skins that were snapped apart on touching hoops join once those part and m
   bench.move(0.5)
   expect caption(bench).0 == "The skins have joined up."
 }
+
+test ago {
+  16667us => "0.02 s ago"
+  14500ms => "14.50 s ago"
+  59999ms => "1 min 0.00 s ago"
+  754s    => "12 min 34.00 s ago"
+}
