@@ -108,7 +108,45 @@ h1 {
 .scrubber label { line-height: 1.75rem }
 .track { position: relative; flex: 1; min-width: 0 }
 .track input { display: block; width: 100%; height: 1.75rem; margin: 0 }
-.ways { display: flex; flex: 1 1 auto; justify-content: center; gap: 0.4rem }
+.ways { display: flex; flex: 1 1 auto; flex-wrap: wrap; justify-content: center; gap: 0.4rem }
+
+/* The thumb's middle stops half a rem short of each end, and a mark is centered on its frame. */
+.marks {
+  display: flex;
+  height: 1.5rem;
+  margin-inline: -0.75rem;
+  overflow: auto hidden;
+  scrollbar-width: none;
+}
+
+.mark { flex: 0 0 0; min-width: 2.5rem }
+.mark:last-child { flex-basis: 2.5rem }
+
+.mark button {
+  display: block;
+  width: 2.5rem;
+  height: 1.5rem;
+  border: 1px solid var(--backdrop);
+  border-radius: 0.4rem;
+  outline-offset: -2px;
+  background: var(--line);
+  color: var(--cream);
+  font-size: 0.75rem;
+  text-align: center;
+}
+
+.mark .snap { background: #3a3020; color: #ffd98a }
+.ticks { position: absolute; inset: auto 0.5rem 0; height: 1.75rem; pointer-events: none }
+.ticks span { position: absolute; translate: -50% }
+.tick { top: 0; width: 1px; height: 40%; background: var(--quiet) }
+
+.break {
+  inset-block: 15%;
+  width: 9px;
+  border-inline: 2px solid var(--cream);
+  background: var(--backdrop);
+  transform: skewX(-20deg);
+}
 
 /* The panel */
 

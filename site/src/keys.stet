@@ -3,7 +3,7 @@ import widgets/shortcuts { Command }
 import ./hand
 import ./lab
 
-type Action = dip | swap_finger | touch | pause | slow | step_back | step_on
+type Action = dip | swap_finger | touch | pause | slow | step_back | step_on | replay
 
 const commands: List<Command<Action>> = [
   Command { id: :dip, label: "Dip the hoops", keys: "d" },
@@ -13,6 +13,7 @@ const commands: List<Command<Action>> = [
   Command { id: :slow, label: "Slow down or speed up", keys: "s" },
   Command { id: :step_back, label: "Step back a frame", keys: "," },
   Command { id: :step_on, label: "Step on a frame", keys: "." },
+  Command { id: :replay, label: "Replay the snap", keys: "r" },
 ]
 
 var listener = shortcuts.Listener()
@@ -27,6 +28,7 @@ pub fn press(event: KeyEvent) {
     :slow => lab.toggle_slow_motion()
     :step_back => lab.step(-1)
     :step_on => lab.step(1)
+    :replay => lab.replay_snap()
   }
 }
 
@@ -40,6 +42,16 @@ pub view Help() {
     <p>
       "A film that's left alone drains to silver, then black, and pops. A wet finger tops it up."
     </p>
+    <p>
+      "Rewind holds the last 15 seconds, and the latest snap beyond a break. Slide it, step a frame"
+      " at a time, or press a mark to go to just before its event. End the pause to play from there."
+    </p>
+    <p>
+      "In the past you can look round and measure. Anything that you do to the bench goes on from"
+      " that frame and forgets what came after, and so does “Go on from here”. “Back to now” keeps"
+      " it all."
+    </p>
+    <p>"The green trail on the waist chart is the sleeve's path over the last 3 seconds."</p>
     <shortcuts.Sheet commands={commands}/>
   </details>
 }

@@ -32,6 +32,7 @@ pub fn toggle_slow_motion() { @is_slow = not @is_slow }
 
 pub fn go_to(index: Int) { @player.go_to(index) }
 pub fn step(frames: Int) { @player.go_to(@player.index() + frames) }
+pub fn replay_snap() { @player.replay_snap() }
 pub fn back_to_now() { @player.back_to_now() }
 pub fn go_on() { @player.go_on() }
 

@@ -1,5 +1,5 @@
 import test_tabs { BrowserTab, becomes_true, role, wait }
-import ./visit { headline, open_bench, states }
+import ./visit { headline, mark, open_bench, states }
 
 type QuietSpeaker {}
 
@@ -156,4 +156,54 @@ test "each piece that drains makes a plip" {
   tab.type("Gap", "80")
   expect becomes_true(5m, () => headline(tab) == "The bubble drained away.")
   expect states(tab) == "bare bare" and heard() == [tiny_pop, snap, pop, pop, tiny_pop]
+}
+
+test "an event plips each time that it's played through, and never for a slide, a step or a jump" {
+  set_time_limit(120s)
+  tab = open_with_sound()
+  wait(3s)
+  tab.type("Gap", "72")
+  wait(4s)
+  expect heard() == [tiny_pop, snap]
+
+  for index in ["10", "135", "10", "135"] {
+    tab.type("Rewind", index)
+    wait(100ms)
+  }
+
+  tab.press_in(mark("Snap"), "enter")
+  for key in [".", ","] {
+    tab.press(key)
+    wait(100ms)
+  }
+
+  tab.click("Back to now")
+  wait(500ms)
+  expect heard() == [tiny_pop, snap]
+
+  tab.click("Replay the snap")
+  wait(4s)
+  expect heard() == [tiny_pop, snap, snap]
+
+  tab.click(sound)
+  tab.click("Replay the snap")
+  wait(4s)
+  expect heard() == [tiny_pop, snap, snap]
+}
+
+test "an event that has been forgotten isn't heard again" {
+  set_time_limit(120s)
+  tab = open_with_sound()
+  for key in ["d", "f", "t"] {
+    wait(200ms)
+    tab.press(key)
+  }
+
+  tab.press_in(mark("Pop"), "enter")
+  tab.click("Go on from here")
+  wait(500ms)
+  tab.type("Rewind", "0")
+  tab.press("p")
+  wait(2s)
+  expect heard() == [tiny_pop, dip, pop, dip]
 }

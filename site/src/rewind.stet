@@ -4,6 +4,8 @@ import ./lab
 import ./words
 
 live ago = lab.player.time_ago().map(time => words.ago(time))
+live last = lab.player.timeline.last()
+live marks = lab.player.timeline.marks()
 
 pub view PastNotice() {
   if @ago is some(ago) {
@@ -19,21 +21,30 @@ pub view Rewind() {
       <label for="rewind">"Rewind"</label>
       <StepButton label="Step back" frames={-1}/>
       <div class="track">
+        <Marks/>
         <input
           id="rewind"
           type="range"
           min="0"
-          max={lab.player.timeline.last()}
+          max={@last}
           value={lab.player.index()}
           aria-valuetext={@ago else "Now"}
           on.input={lab.go_to(value)}
         />
+        <Ticks/>
       </div>
       <StepButton label="Step on" frames={1}/>
     </div>
-
-    // These buttons disable themselves, so they hand the focus to the slider.
     <div class="ways">
+      <button
+        class="small"
+        disabled={lab.player.timeline.snap_stretch() is none}
+        on.click={lab.replay_snap()}
+      >
+        "Replay the snap"
+      </button>
+
+      // These two disable themselves, so they hand the focus to the slider.
       <button
         class="small"
         disabled={not @is_looking_back}
@@ -63,3 +74,43 @@ view StepButton(label: Str, frames: Int) {
     <Icon name={if frames < 0 { icons.step_back } else { icons.step_forward }}/>
   </button>
 }
+
+// Each mark's box grows by the frames up to the next one. That puts it over its place on the slider
+// if there's room, and beside its neighbors if there isn't.
+view Marks() {
+  <div class="marks">
+    <span style.flex-grow={@marks.first()?.index else 0}></span>
+    for i, mark in @marks {
+      (word, name) = words.names(mark.event)
+      <span class="mark" style.flex-grow={(@marks.get(i + 1)?.index else @last) - mark.index}>
+        <button
+          class="plain"
+          class.snap={mark.event == :snapped}
+          aria-label={name}
+          data-tip={name}
+          on.click={lab.go_to(mark.index)}
+        >
+          {word}
+        </button>
+      </span>
+    }
+  </div>
+}
+
+view Ticks() {
+  <div class="ticks">
+    for mark in @marks {
+      <span class="tick" style.left="{percent_at(F64(mark.index))}%"></span>
+    }
+    for i, index in lab.player.timeline.breaks() key i {
+      <span
+        class="break"
+        role="img"
+        aria-label="A break in the timeline"
+        style.left="{percent_at(F64(index) - 0.5)}%"
+      ></span>
+    }
+  </div>
+}
+
+fn percent_at(index: F64) -> F64 { (100.0 * index / F64(@last)).round_to(2) }

@@ -1,5 +1,8 @@
-import test_tabs { BrowserTab, TestColor, css, role, wait }
-import ./visit { is_paused, open_bench, past, point_at, stage, states }
+import test_tabs { BrowserTab, TestColor, becomes_true, css, role, wait }
+import ./visit {
+  headline, is_drawn, is_paused, mark, marks, on_stage, open_bench, past, point_at, poke, stage,
+  states, trail_lines,
+}
 
 with test_tabs
 
@@ -128,4 +131,169 @@ test "whatever is done to the bench in the past makes that frame the present, an
 
   expect states(tab) == "joined joined"
     and tab.texts(css(".amount")) == ["58 mm", "100 mm", "100 mm"]
+}
+
+test "the snap's mark leads to the last frame of the sleeve, and one step crosses the snap" {
+  set_time_limit(120s)
+  tab = open_bench(settling: 3s)
+  expect tab.is_disabled("Replay the snap")
+  tab.press("r")
+  expect past(tab) is none and not is_paused(tab)
+  tab.type("Gap", "72")
+  wait(4s)
+  expect tab.is_enabled("Replay the snap") and marks(tab) == ["Snap"]
+
+  tab.click(mark("Snap"))
+  expect is_paused(tab) and past(tab) is not none and states(tab) == "joined joined"
+  [line] = trail_lines(tab) else panic("it isn't one line")
+  expect line[0].1.is_near(77.2, 2.0) and line[line.size - 1].1 < 10.0
+
+  tab.press(".")
+  wait(100ms)
+  expect states(tab) == "capped capped" and is_drawn(tab, 0.0, 3.0)
+  expect headline(tab) == "Snap! Two flat skins and a tiny bubble."
+  tab.press(",")
+  expect states(tab) == "joined joined"
+}
+
+fn mist(tab: BrowserTab) -> List<TestColor> {
+  List.filled_by(40, i => {
+    (left, top) = on_stage(tab, 0.0, F64(2 * i - 40))
+    tab.color_at(stage, left, top)
+  })
+}
+
+test "a pop plays again with the same mist, and going on from before it undoes it" {
+  set_time_limit(120s)
+  tab = open_bench(settling: 3s)
+  tab.click("Dry finger")
+  poke(tab, 0.0, 0.0)
+  wait(200ms)
+  first = mist(tab)
+  wait(1800ms)
+  expect mist(tab) != first and tab.name_of(mark("Pop")) == "Pop of the sleeve"
+
+  tab.click(mark("Pop"))
+  expect states(tab) == "joined joined"
+  tab.press("p")
+  wait(200ms)
+  expect mist(tab) == first and past(tab) is not none
+  wait(2s)
+  expect states(tab) == "bare bare" and past(tab) is none and not is_paused(tab)
+
+  tab.click(mark("Pop"))
+  tab.click("Go on from here")
+  expect marks(tab).is_empty()
+  wait(5s)
+  expect states(tab) == "joined joined" and marks(tab).is_empty()
+}
+
+test "trapping the air before the pull takes the snap out of the story" {
+  set_time_limit(120s)
+  tab = open_bench(settling: 3s)
+  before = slider(tab)
+  tab.type("Gap", "72")
+  wait(4s)
+  tab.type("Rewind", before)
+  expect tab.value("Gap") == "58"
+  tab.click("Trap the air")
+  tab.type("Gap", "72")
+  wait(10s)
+  expect states(tab) == "joined joined" and marks(tab).is_empty()
+  expect tab.is_disabled("Replay the snap")
+}
+
+test "a snap of a minute ago is beyond a break, and replays for 3 seconds" {
+  set_time_limit(400s)
+  tab = open_bench(settling: 3s)
+  tab.set_frame_rate(10)
+  tab.type("Gap", "72")
+  wait(10s)
+  expect tab.count(css(".break")) == 0
+  wait(30s)
+  tab.click("Dip again")
+  expect marks(tab) == ["Snap", "Dip"]
+  wait(20s)
+  expect tab.is_visible(role(:img, "A break in the timeline")) and marks(tab) == ["Snap"]
+
+  tab.click("Replay the snap")
+  expect states(tab) == "joined joined"
+  wait(2800ms)
+  expect not is_paused(tab)
+  wait(400ms)
+  expect is_paused(tab) and states(tab) == "capped capped"
+
+  tab.click("Back to now")
+  expect states(tab) == "joined joined" and tab.value("Gap") == "58" and not is_paused(tab)
+}
+
+test "before a burst the lids are on, and looking round and measuring forget nothing" {
+  set_time_limit(120s)
+  tab = open_bench(settling: 3s)
+  while states(tab) == "joined joined" {
+    tab.click("Puff in")
+    wait(500ms)
+  }
+
+  tab.click(mark("Burst"))
+  wait(100ms)
+  expect tab.is_checked("Trap the air") and tab.texts(css(".figures dt"))[0] == "Bulge"
+  expect is_drawn(tab, -86.0, -81.0)
+
+  tab.point_at(stage, 10.0, 50.0)
+  tab.pointer_down()
+  tab.point_at(stage, 100.0, 50.0)
+  tab.pointer_up()
+  point_at(tab, 0.0, 0.0)
+  wait(100ms)
+  expect not is_drawn(tab, -86.0, -81.0) and tab.has_text(css(".reading"), " nm thick")
+  expect marks(tab) == ["Burst"] and is_paused(tab)
+
+  tab.press(".")
+  wait(100ms)
+  expect states(tab) == "bare bare" and not is_drawn(tab, -86.0, -81.0)
+}
+
+test "a dip between a snap and a joining takes the joining's place" {
+  set_time_limit(120s)
+  tab = open_bench(settling: 3s)
+  tab.type("Gap", "72")
+  wait(4s)
+  tab.type("Gap", "8")
+  wait(3s)
+  expect marks(tab) == ["Snap", "Join"]
+
+  tab.type("Rewind", "130")
+  expect states(tab) == "capped capped"
+  tab.press("d")
+  expect states(tab) == "joined joined" and not is_paused(tab) and marks(tab) == ["Snap", "Dip"]
+
+  tab.press("r")
+  expect becomes_true(4s, () => is_paused(tab))
+  expect states(tab) == "capped capped"
+}
+
+test "marks that are close together can each be pressed, and those with room are over their frames" {
+  set_time_limit(120s)
+  tab = open_bench(settling: 1s)
+  tab.press("d")
+  tab.type("Gap", "90")
+  wait(3s)
+  ticks = tab.bounding_boxes(css(".tick"))
+  for i, word in ["Dip", "Snap"] {
+    chip = tab.bounding_box(mark(word))
+    expect (chip.x + chip.width / 2.0).is_near(ticks[i].x, 1.0)
+  }
+
+  for key in ["f", "t", "t", "t"] {
+    tab.press(key)
+    wait(50ms)
+  }
+
+  for (piece, before) in [
+    ("left skin", "capped capped"), ("right skin", "bare capped"), ("bubble", "bare bare"),
+  ] {
+    tab.click(role(:button, "Pop of the {piece}"))
+    expect states(tab) == before
+  }
 }

@@ -6,7 +6,7 @@ pub const stage = css("#stage")
 // A small window and few frames keep the tests quick. By the end, the hoops have opened to 58 mm.
 pub fn open_bench(settling: Duration = 2s) -> BrowserTab {
   tab = open_blank_tab()
-  tab.resize(1000, 560)
+  tab.resize(1000, 666)
   tab.set_frame_rate(20)
   tab.visit("/")
   wait(settling)
@@ -16,6 +16,9 @@ pub fn open_bench(settling: Duration = 2s) -> BrowserTab {
 pub fn headline(tab: BrowserTab) -> Text { tab.texts(css(".caption strong")).join("") }
 pub fn states(tab: BrowserTab) -> Text { tab.texts(css(".state")).join(" ") }
 pub fn past(tab: BrowserTab) -> Text? { tab.texts(css(".past")).first() }
+
+pub fn mark(word: Str) -> Text { css(".mark button", text: word) }
+pub fn marks(tab: BrowserTab) -> List<Text> { tab.texts(css(".mark button")) }
 
 pub fn is_paused(tab: BrowserTab) -> Bool {
   tab.attribute(role(:button, "Pause"), "aria-pressed") == "true"

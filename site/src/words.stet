@@ -1,5 +1,5 @@
 // What the page says about the bench.
-import ./bench { Bench }
+import ./bench { Bench, Event }
 import ./catenoid
 import ./film { Film }
 import ./hoops { Hoops }
@@ -108,4 +108,16 @@ pub fn ago(time: Duration) -> Text {
   hundredths = (time + 5ms) / 10ms
   seconds = "{hundredths % 6000 / 100}.{(hundredths % 100).zero_pad(2)} s ago"
   if hundredths < 6000 { seconds } else { "{hundredths / 6000} min {seconds}" }
+}
+
+// A word that fits on the event's mark, and its full name.
+pub fn names(event: Event) -> (Text, Text) {
+  match event {
+    :dipped => ("Dip", "Dip")
+    :rejoined => ("Join", "Joining")
+    :snapped => ("Snap", "Snap")
+    :burst => ("Burst", "Burst")
+    :popped(piece) => ("Pop", "Pop of the {piece.label}")
+    :drained(piece) => ("Drain", "Draining of the {piece.label}")
+  }
 }
