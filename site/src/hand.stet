@@ -137,6 +137,9 @@ fn slide(id: Int, point: Point) {
 
 // The other hoop mirrors the one that's pulled, unless a second hand is holding it.
 fn pull(side: Side, distance: F64) {
+  // A hoop can be held while the page goes to another frame, which has a gap of its own.
+  wanted = lab.bench.wanted
+  if wanted.with_gap(@pulled_gap.round()) != wanted { @pulled_gap = wanted.gap }
   hands = @grips.count((_, grip) => grip.target is :hoop(_))
   @pulled_gap += 2.0 * side.sign * distance / F64(hands)
   lab.set_gap(@pulled_gap.round())

@@ -297,3 +297,17 @@ test "marks that are close together can each be pressed, and those with room are
     expect states(tab) == before
   }
 }
+
+test "a hoop that's held through a jump back is pulled on from where it was then" {
+  set_time_limit(120s)
+  tab = open_bench()
+  before = slider(tab)
+  point_at(tab, 29.0, -81.0)
+  tab.pointer_down()
+  point_at(tab, 15.0, -81.0)
+  wait(200ms)
+  expect tab.value("Gap") == "30"
+  while slider(tab) != before { tab.press(",") }
+  point_at(tab, 16.0, -81.0)
+  expect tab.value("Gap") == "60" and past(tab) is none
+}
