@@ -15,6 +15,9 @@ pub fn next_density(density: F64, milliseconds: F64) -> F64 {
   }
 }
 
+// A page that opens paused has no frame rate to go by, so it matches the screen.
+pub fn still_density(pixel_ratio: F64) -> F64 { pixel_ratio.clamp(1.0, finest) }
+
 test "slow frames lower the density and quick ones raise it, within limits" {
   expect next_density(1.0, 30.0) == 0.98 and next_density(1.0, 3.0) == 1.02
   expect next_density(1.0, each(0.0, 9.0)) == 1.0

@@ -15,13 +15,20 @@ pub type Action =
   | stir(Piece, Place?, Place)
   | pop(Piece, Place)
 
-// The bench runs for `seconds`, which take `watched` to watch.
-pub data Wait { seconds: F64, watched: Duration }
+// The bench runs for `seconds`, which take `watched` to watch, and is then painted at `density`.
+pub data Wait { seconds: F64, watched: Duration, density: F64 = 1.0 }
 
 pub type Step = act(Action) | wait(Wait)
 
 // `time` is how long the film has been watched, and `news` is what the latest step brought about.
-pub data Frame { bench: Bench, trail: Trail = Trail {}, time: Duration = 0s, news: List<Event> = [] }
+// `density` is how finely the film is painted, which has to be kept to get the same pixels again.
+pub data Frame {
+  bench: Bench,
+  trail: Trail = Trail {},
+  time: Duration = 0s,
+  density: F64 = 1.0,
+  news: List<Event> = [],
+}
 
 pub fn Frame.after(take self, step: Step) -> Frame {
   match step {
@@ -29,6 +36,7 @@ pub fn Frame.after(take self, step: Step) -> Frame {
     :wait(wait) => {
       @bench.advance(wait.seconds)
       @time += wait.watched
+      @density = wait.density
     }
   }
 

@@ -1,7 +1,9 @@
 // The page's experiment, and the clock that drives it.
+import browser
 import ./bench { Bench, Breath }
+import ./detail
 import ./film { Piece }
-import ./frame { Action, Frame }
+import ./frame { Action, Frame, Wait }
 import ./grid { Place }
 import ./hand
 import ./hoops { Hoops, Side }
@@ -20,11 +22,13 @@ task start_still {
   if not Window.matches_media("(prefers-reduced-motion: reduce)") { return }
   var opened = copy @bench
   opened.move(1.5)
-  @player = Player(Frame { bench: opened }, is_paused: true)
+  @player = Player(Frame { bench: opened, density: detail.still_density(window.device_pixel_ratio) }, is_paused: true)
 }
 
-pub fn advance(real_seconds: F64) {
-  noises.follow_events(@player.advance(pace.wait_of(real_seconds, @bench.film, @is_slow), @is_slow))
+pub fn advance(real_seconds: F64, density: F64) {
+  seconds = pace.bench_seconds(real_seconds, @bench.film, @is_slow)
+  wait = Wait { seconds, watched: pace.watched(real_seconds), density }
+  noises.follow_events(@player.advance(wait, @is_slow))
 }
 
 pub fn toggle_pause() { @player.toggle_pause() }

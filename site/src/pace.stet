@@ -1,6 +1,5 @@
 // How fast the bench's time runs. A collapse is over in a blink, so time lingers on it.
 import ./film { Film }
-import ./frame { Wait }
 
 // A hidden tab gets no frames, so a long wait counts as a short one.
 const longest_frame = 0.05
@@ -14,18 +13,14 @@ const lingering = 0.14
 // Time slows when the waist is losing more than this share of its width in a second.
 const brisk_closing = 1.4
 
-// What passes in a frame that took `real_seconds`.
-pub fn wait_of(real_seconds: F64, film: Film, is_slow: Bool) -> Wait {
-  Wait { seconds: bench_seconds(real_seconds, film, is_slow), watched: watched(real_seconds) }
-}
-
-fn watched(real_seconds: F64) -> Duration {
+// How long a frame that took `real_seconds` was watched for.
+pub fn watched(real_seconds: F64) -> Duration {
   seconds = if real_seconds > longest_watched { longest_frame } else { max(real_seconds, 0.0) }
   Duration.from_float_seconds(seconds) else panic("the time isn't a number")
 }
 
 // The seconds that pass on the bench in a frame that took `real_seconds`.
-fn bench_seconds(real_seconds: F64, film: Film, is_slow: Bool) -> F64 {
+pub fn bench_seconds(real_seconds: F64, film: Film, is_slow: Bool) -> F64 {
   rate = if is_slow { min(suspense(film) / 2.0, slow_motion) } else { suspense(film) }
   real_seconds.clamp(0.0, longest_frame) * rate
 }

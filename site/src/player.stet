@@ -28,6 +28,8 @@ pub fn Player.index(self) -> Int { @visit?.cursor.index else @timeline.last() }
 // A look back goes on even at the timeline's last frame, so that it can still end as it began.
 pub fn Player.is_looking_back(self) -> Bool { @visit is not none }
 
+pub fn Player.is_live(self) -> Bool { @visit is none and not @is_paused }
+
 // It's none at the present.
 pub fn Player.time_ago(self) -> Duration? {
   if @index() == @timeline.last() { none } else { @timeline.present.time - @shown().time }

@@ -68,8 +68,11 @@ fn draw_film(
 ) {
   picture = engine.picture_of(bench.film, camera.at_density(density)) else return
   (width, height) = (picture.width, picture.height)
-  if sheet.width < width { sheet.width = width }
-  if sheet.height < height { sheet.height = height }
+
+  // Scaling may read past the picture's edge, which has to be clear however large the sheet has
+  // got.
+  if sheet.width <= width { sheet.width = width + 1 }
+  if sheet.height <= height { sheet.height = height + 1 }
   sheet_pen = sheet.get_context("2d") else return
   sheet_pen.clear_rect(0, 0, sheet.width, sheet.height)
   sheet_pen.put_image_data(ImageData(Uint8ClampedArray(picture.pixels), width), 0, 0)

@@ -31,19 +31,22 @@ pub view Stage() {
 fn animate(canvas: HTMLCanvasElement) {
   pen = canvas.get_context("2d") else return
   sheet = OffscreenCanvas(1, 1)
-  var film_density = 1.0
+  var live_density = 1.0
   var last_frame = await Window.next_frame()
   loop {
     now = await Window.next_frame()
-    lab.advance((now - last_frame) / 1000.0)
+    lab.advance((now - last_frame) / 1000.0, live_density)
     last_frame = now
     hand.survey(F64(canvas.client_width), F64(canvas.client_height))
     fit(pen, hand.camera)
 
     started = window.performance.now()
+    film_density = lab.player.shown().density
     shot = Shot { camera: hand.camera, lit: hand.hoop, fingertip: hand.key_point, film_density }
     scene.draw(pen, sheet, lab.bench, shot)
-    film_density = detail.next_density(film_density, window.performance.now() - started)
+    if lab.player.is_live() {
+      live_density = detail.next_density(live_density, window.performance.now() - started)
+    }
   }
 }
 
