@@ -30,7 +30,10 @@ pub fn draw_rail(pen: CanvasRenderingContext2D, lens: Lens) {
 // Says what the rail's numbers are. That goes under them, unless the stage is too low.
 pub fn label_rail(pen: CanvasRenderingContext2D, lens: Lens, stage_height: F64) {
   numbers = Point { y: 5.6 * lens.scale + 12.0 }
-  under = on_rail(0.0, lens) + numbers + Point { y: 15.0 }
+  slant = on_rail(1.0, lens) - on_rail(0.0, lens)
+
+  // On a slanting rail, the label keeps clear of the numbers on the low side.
+  under = on_rail(0.0, lens) + numbers + Point { x: -50.0 * slant.y / slant.x, y: 15.0 }
   beside = on_rail(-rail_end, lens) + numbers - Point { x: 42.0 }
   write(pen, "Gap, in mm", if under.y + 3.0 <= stage_height { under } else { beside }, "#8d96b3")
 }
