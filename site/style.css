@@ -113,10 +113,12 @@ h1 {
 /* The thumb's middle stops half a rem short of each end, and a mark is centered on its frame. */
 .marks {
   display: flex;
-  height: 1.5rem;
-  margin-inline: -0.75rem;
+  align-items: end;
+  height: 2.1rem;
+  margin: -0.6rem -0.75rem 0;
   overflow: auto hidden;
-  scrollbar-width: none;
+  scrollbar-width: thin;
+  contain: strict;
 }
 
 .mark { flex: 0 0 0; min-width: 2.5rem }
@@ -136,7 +138,7 @@ h1 {
 }
 
 .mark .snap { background: #3a3020; color: #ffd98a }
-.ticks { position: absolute; inset: auto 0.5rem 0; height: 1.75rem; pointer-events: none }
+.ticks { position: absolute; inset: auto 0.5rem 0; height: 1.75rem; pointer-events: none; contain: size layout }
 .ticks span { position: absolute; translate: -50% }
 .tick { top: 0; width: 1px; height: 40%; background: var(--quiet) }
 
@@ -295,6 +297,42 @@ aside h2 {
 
   .segmented { justify-self: start }
   .playback { justify-content: end }
+}
+
+/* On a phone, the stage stays put and the panel scrolls under it. The stage is as low as it can be
+   while its width still sets the film's size. */
+@media (max-width: 30rem) {
+  main {
+    display: grid;
+    grid-template: auto minmax(9rem, 1fr) / minmax(0, 1fr);
+    height: 100dvh;
+  }
+
+  .theater { grid-template-rows: auto calc(80vw + 1.3rem) auto auto }
+  .theater > header { row-gap: 0.15rem; padding-top: 0.15rem }
+  .theater > header > button, .air button { height: 2.25rem; min-height: 0 }
+  .segmented button { height: 1.875rem; min-height: 0 }
+  .theater > header > button, .segmented button { padding-inline: 0.6rem }
+  .theater > header button, .scrubber, .slider, .air * { font-size: 0.875rem }
+  .caption { height: 3.75rem; padding: 0 0.5rem; font-size: 0.8rem; line-height: 1.35 }
+  .caption strong { font-size: 1.15rem }
+  .rewind { padding: 0 0.5rem 0.35rem }
+  .ways button { padding-inline: 0.5rem }
+
+  aside { display: block }
+  aside section { gap: 0.15rem; padding: 0.3rem 1rem }
+  .figures { margin: 0 }
+  .figures dd { font-size: 1.2rem }
+
+  .slider { display: grid; grid-template-columns: 4.6rem 3.4rem minmax(0, 1fr) 3.4rem; gap: 0.3rem }
+  .slider label { font-size: inherit; white-space: nowrap }
+  .slider input { grid-area: 1 / 3; height: 1.75rem }
+  .slider #gap { grid-column: 2 / 4 }
+  .state { padding: 0; text-align: center }
+  .amount { grid-area: 1 / 4; white-space: nowrap }
+
+  .air { grid-template-columns: auto minmax(0, 1fr); align-items: center; column-gap: 0.75rem }
+  .air button { padding-inline: 0.25rem }
 }
 
 @media (max-width: 24rem) {

@@ -1,5 +1,5 @@
 import test_tabs { becomes_true, css, open_blank_tab, wait }
-import ./visit { figure, headline, is_drawn, on_stage, open_bench, stage, states }
+import ./visit { figure, headline, is_drawn, mark, on_stage, open_bench, stage, states }
 
 with test_tabs
 
@@ -193,4 +193,32 @@ test "no run of clicks and keys breaks the page" {
   tab.run_random_steps(30)
   expect states(tab) is "joined joined" | "capped capped" | "capped bare" | "bare capped"
     | "bare bare"
+}
+
+test "on a phone, the film is as large as the width allows, and in view with every control" {
+  set_time_limit(120s)
+  tab = open_blank_tab()
+  if each(false, true) { tab.add_touch_screen() }
+  tab.resize(390, 800)
+  tab.set_frame_rate(20)
+  tab.visit("/")
+  wait(1s)
+  tab.click("Dip again")
+  wait(1s)
+  box = tab.bounding_box(stage)
+  expect box.y >= 0.0 and box.width == 390.0 and box.height / 184.0 >= 390.0 / 230.0
+  for control in [
+    "Puff in", "Sip out", "Trap the air", "Gap", "Left hoop", "Right hoop", "Rewind", "Step back",
+    "Step on", "Replay the snap", "Go on from here", "Back to now", mark("Dip"),
+  ] {
+    place = tab.bounding_box(control)
+    expect place.y >= box.y + box.height and place.y + place.height <= 800.0
+    expect place.x >= 0.0 and place.x + place.width <= 390.0
+  }
+
+  expect not tab.bounding_box("Dry finger").overlaps(tab.bounding_box("Dip again"))
+  tab.click("Puff in")
+  tab.click("Tips and keys")
+  expect tab.has_text(css(".help"), "Rewind holds the last 15 seconds")
+  expect tab.bounding_box(stage) == box and not tab.overflows_horizontally(css("html, aside"))
 }

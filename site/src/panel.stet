@@ -65,7 +65,7 @@ view SizeSlider(side: Side) {
 view AirControls() {
   live has_sleeve = lab.bench.film.has(:sleeve)
 
-  <section>
+  <section class="air">
     <label>
       <input
         type="checkbox"
