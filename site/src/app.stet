@@ -30,6 +30,9 @@ claim never uses frame.perform except [Player.act, Player.advance, Timeline.seek
 // Every sound comes from the one function that asks whether the sound is on.
 claim never uses Speaker except [noises.play]
 
+// Sliding, stepping and jumping are silent.
+claim never uses noises.follow_events except [lab.act, lab.advance]
+
 view Page() {
   <main class="dark" on.keydown={keys.press(event)}>
     <section class="theater">

@@ -16,7 +16,7 @@ pub type Action =
   | pop(Piece, Place)
 
 // The bench runs for `seconds`, which take `watched` to watch, and is then painted at `density`.
-pub data Wait { seconds: F64, watched: Duration, density: F64 = 1.0 }
+pub data Wait { seconds: F64, watched: Duration, density: F64 = 1.0 } where watched >= 0s
 
 pub type Step = act(Action) | wait(Wait)
 
@@ -31,6 +31,9 @@ pub data Frame {
 }
 
 pub fn Frame.after(take self, step: Step) -> Frame {
+  claim result.time >= old @time
+  claim before perform(_, action) { step is :act(asked) and identical(action, asked) }
+
   match step {
     :act(action) => perform(edit @bench, action)
     :wait(wait) => {
@@ -46,6 +49,9 @@ pub fn Frame.after(take self, step: Step) -> Frame {
 }
 
 fn perform(edit bench: Bench, action: Action) {
+  claim before Bench.pop(_, _, _) { action is :pop(_, _) }
+  claim before Bench.stir(_, _, _, _) { action is :stir(_, _, _) }
+
   match action {
     :dip => bench.dip()
     :aim(wanted) => bench.aim(wanted)

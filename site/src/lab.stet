@@ -22,7 +22,10 @@ task start_still {
   if not Window.matches_media("(prefers-reduced-motion: reduce)") { return }
   var opened = copy @bench
   opened.move(1.5)
-  @player = Player(Frame { bench: opened, density: detail.still_density(window.device_pixel_ratio) }, is_paused: true)
+  @player = Player(
+    Frame { bench: opened, density: detail.still_density(window.device_pixel_ratio) },
+    is_paused: true,
+  )
 }
 
 pub fn advance(real_seconds: F64, density: F64) {

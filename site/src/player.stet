@@ -14,6 +14,10 @@ pub type Player {
   visit: Visit? = none,
   is_seen: Bool = true,
 }
+  // A frame that's seen again is exactly as it was.
+  claim if @visit is some(visit) { @timeline.holds(visit.cursor) }
+  // Looking back never changes the present, or any other frame.
+  claim every method except [go_on, act, advance] { identical(@timeline, old @timeline) }
 
 pub fn Player.new(first: Frame, is_paused: Bool = false) -> Player {
   Player { timeline: Timeline(first), is_paused }
@@ -37,6 +41,8 @@ pub fn Player.time_ago(self) -> Duration? {
 
 // An index that's past either end means that end.
 pub fn Player.go_to(edit self, index: Int) {
+  claim @is_paused and @index() == index.clamp(0, @timeline.last())
+
   was_paused = @visit?.was_paused else @is_paused
   var cursor = @visit.take()?.cursor else @timeline.at_present()
   @timeline.seek(edit cursor, index.clamp(0, @timeline.last()))
@@ -45,6 +51,8 @@ pub fn Player.go_to(edit self, index: Int) {
 }
 
 pub fn Player.back_to_now(edit self) {
+  claim identical(@shown(), @timeline.present)
+
   if @visit.take() is some(visit) { @is_paused = visit.was_paused }
 }
 
@@ -62,6 +70,9 @@ pub fn Player.replay_snap(edit self) {
 
 // Makes the frame that's shown the present, and lets it run.
 pub fn Player.go_on(edit self) {
+  claim @is_live() and identical(@timeline.present, old @shown())
+  claim @timeline.last() == old @index() and @timeline.agrees_with(old @timeline, old @index() + 1)
+
   if @visit.take() is some(visit) {
     @timeline.cut_to(visit.cursor)
     @is_seen = true
@@ -73,6 +84,12 @@ pub fn Player.go_on(edit self) {
 // Whatever is done to the bench ends a pause, or it would seem to have done nothing. This and
 // `advance` return the events to be heard.
 pub fn Player.act(edit self, action: Action) -> List<Event> {
+  // It acts on the frame that's shown, and nothing that came after that is left.
+  claim @is_live() and identical(@timeline.present, (old @shown()).after(:act(action)))
+  claim old @index() <= @timeline.last() <= old @index() + 1
+  claim @timeline.agrees_with(old @timeline, @timeline.last())
+  claim result == @timeline.present.news
+
   @go_on()
   @timeline.record(:act(action), @is_seen)
   @is_seen = false
@@ -81,6 +98,14 @@ pub fn Player.act(edit self, action: Action) -> List<Event> {
 
 // Lets one of the screen's frames pass.
 pub fn Player.advance(edit self, wait: Wait, is_slow: Bool) -> List<Event> {
+  // Unless the film is live, the present waits, and only the events that are played through sound.
+  claim if not (old self).is_live() {
+    identical(@timeline, old @timeline)
+      and result == @timeline.events_between(old @index(), @index())
+  }
+
+  claim before Timeline.record(_, step, _) { step is :wait(_) }
+
   is_new_frame = replace(edit @is_seen, true)
 
   // A browser with a coarse clock can give two frames the same time.
@@ -95,6 +120,9 @@ pub fn Player.advance(edit self, wait: Wait, is_slow: Bool) -> List<Event> {
 }
 
 fn Player.play(edit self, time: Duration) -> List<Event> {
+  claim identical(@timeline, old @timeline)
+    and result == @timeline.events_between(old @index(), @index())
+
   edit visit = @visit else return []
   end = visit.stop else @timeline.last()
   var index = visit.cursor.index, heard = List<Event>()
@@ -102,6 +130,9 @@ fn Player.play(edit self, time: Duration) -> List<Event> {
 
   // Going to the nearest frame keeps a screen's jitter from skipping one and repeating the next.
   while index < end and visit.spare * 2 > @timeline.lasted(index + 1) {
+    invariant visit.cursor.index <= index <= @timeline.last()
+    invariant heard == @timeline.events_between(visit.cursor.index, index)
+
     index += 1
     visit.spare -= @timeline.lasted(index)
     heard.extend(@timeline.events_at(index))
@@ -112,5 +143,6 @@ fn Player.play(edit self, time: Duration) -> List<Event> {
     if visit.stop is none { @visit = none } else { @toggle_pause() }
   }
 
+  prove @index() == index and heard == (old @timeline).events_between(old @index(), index)
   heard
 }

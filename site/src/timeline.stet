@@ -12,7 +12,8 @@ const after_snap = 1s
 const whole_every = 150ms
 
 // A frame's `number` stays the same as older ones go, unlike its index. `steps` lead to it from the
-// frame before, take `lasted` to watch, and bring about `events`.
+// frame before, take `lasted` to watch, and bring about `events`. `seen` is the frame as it was
+// in the present, which only the claims keep.
 data Entry {
   number: Int,
   time: Duration,
@@ -20,9 +21,42 @@ data Entry {
   steps: List<Step> = [],
   events: List<Event> = [],
   whole: Frozen<Frame>? = none,
+  seen: ProofOnly<Frame>,
 }
 
 pub type Timeline { entries: List<Entry>, pub readonly present: Frame }
+  claim @entries.size > 0 and identical(@entries[@entries.size - 1].seen, @present)
+  // It's one story: each frame is kept whole, or is what its steps made of the one before it.
+  claim every index in 0..@entries.size { is_recoverable(@entries, index) }
+  claim every entry in @entries { entry.time == entry.seen.time }
+  claim every later in 0..@entries.size {
+    every earlier in 0..later { @entries[earlier].time <= @entries[later].time }
+  }
+
+spec fn is_recoverable(entries: [Entry], index: Int) -> Bool {
+  entry = entries[index]
+  if entry.whole is some(whole) {
+    identical(whole.value, entry.seen)
+  } else {
+    index > 0 and leads_to(entries[index - 1].seen, entry.steps, entry.seen)
+  }
+}
+
+spec fn leads_to(from: Frame, steps: [Step], to: Frame) -> Bool {
+  replayed(from, steps) is some(end) and identical(end, to)
+}
+
+spec fn replayed(from: Frame, steps: [Step]) -> Frame? {
+  last = steps.last() else return from
+  stepped(try replayed(from, steps[..steps.size - 1]), last)
+}
+
+fn stepped(frame: Frame, step: Step) -> Frame? { frame.after(step) }
+
+// The cursor has exactly the frame that was watched there.
+pub spec fn Timeline.holds(self, cursor: Cursor) -> Bool {
+  0 <= cursor.index < @entries.size and identical(cursor.frame, @entries[cursor.index].seen)
+}
 
 // A frame that has been worked out, and where it is on the timeline.
 pub data Cursor { index: Int, frame: Frame }
@@ -30,9 +64,27 @@ pub data Cursor { index: Int, frame: Frame }
 // `id` stays the same as older frames go, and `index` is that of the last frame before the event.
 pub data Mark { key id: (Int, Int), event: Event, index: Int }
 
+// It has the frames that `other` has before `end`, just as they are there, with their events.
+pub spec fn Timeline.agrees_with(self, other: Timeline, end: Int) -> Bool {
+  end <= @entries.size
+    and end <= other.entries.size
+    and every index in 0..end { identical(@entries[index], other.entries[index]) }
+}
+
+spec fn Timeline.has(self, entry: Entry) -> Bool {
+  any held in @entries { identical(held, entry) }
+}
+
+spec fn Timeline.is_latest_snap(self, index: Int) -> Bool {
+  @events_at(index).has(:snapped)
+    and every later in index + 1..@entries.size { not @events_at(later).has(:snapped) }
+}
+
 pub fn Timeline.new(first: Frame) -> Timeline {
   Timeline {
-    entries: [Entry { number: 0, time: first.time, whole: Frozen.of(first) }],
+    entries: [
+      Entry { number: 0, time: first.time, whole: Frozen.of(first), seen: proof_only(first) },
+    ],
     present: first,
   }
 }
@@ -42,9 +94,15 @@ pub fn Timeline.lasted(self, index: Int) -> Duration { @entries[index].lasted }
 
 // Takes a step in the present. If nobody has seen the last frame yet, the step is part of that one.
 pub fn Timeline.record(edit self, step: Step, is_new_frame: Bool) {
+  claim identical(@present, (old @present).after(step))
+  claim old @last() <= @last() <= old @last() + 1 and @agrees_with(old self, @last())
+  claim if is_new_frame {
+    @last() == old @last() + 1 and @events_at(@last()) == @present.news
+  }
+
   (before, number) = (@present.time, @entries[@last()].number + 1)
   if is_new_frame or @entries[@last()].whole is not none {
-    @entries.push(Entry { number, time: before })
+    @entries.push(Entry { number, time: before, seen: proof_only(@present) })
   }
 
   @present = @present.after(step)
@@ -53,11 +111,28 @@ pub fn Timeline.record(edit self, step: Step, is_new_frame: Bool) {
   entry.events += @present.news
   entry.lasted += @present.time - before
   entry.time = @present.time
+  entry.seen = proof_only(@present)
   if entry.time / whole_every != before / whole_every { entry.whole = Frozen.of(@present) }
 }
 
 // Drops the frames that aren't recent or part of the latest snap, and that those don't build on.
 pub fn Timeline.drop_old(edit self) {
+  claim identical(@present, old @present)
+  claim every entry in @entries { (old self).has(entry) }
+
+  // These have their own copy of the times, so that a slip in the code's can't move them.
+  claim every entry in old @entries {
+    if entry.time >= @present.time - 15s { @has(entry) }
+  }
+
+  claim every index, snap in old @entries {
+    if (old self).is_latest_snap(index) {
+      every entry in old @entries {
+        if snap.time - 2s <= entry.time <= snap.time + 1s { @has(entry) }
+      }
+    }
+  }
+
   kept = @whole_before(@shown_at(@present.time - recent))
   (first, last) = @snap_stretch() else (kept, kept)
   start = min(@whole_before(first), kept)
@@ -67,6 +142,10 @@ pub fn Timeline.drop_old(edit self) {
 
 // Makes the cursor's frame the present, and forgets all that came after it.
 pub fn Timeline.cut_to(edit self, take cursor: Cursor) {
+  proved require @holds(cursor)
+  claim identical(@present, cursor.frame)
+  claim @last() == cursor.index and @agrees_with(old self, cursor.index + 1)
+
   @entries.truncate(cursor.index + 1)
   @present = cursor.frame
 }
@@ -75,6 +154,9 @@ pub fn Timeline.at_present(self) -> Cursor { Cursor { index: @last(), frame: @pr
 
 // Works out a frame, from the cursor if that's on the way, or else from the nearest whole one.
 pub fn Timeline.seek(self, edit cursor: Cursor, index: Int) {
+  proved require @holds(cursor)
+  claim cursor.index == index and @holds(cursor)
+
   start = @whole_before(index)
   if not (start <= cursor.index <= index) {
     whole = @entries[start].whole else panic("the first frame is always whole")
@@ -82,9 +164,23 @@ pub fn Timeline.seek(self, edit cursor: Cursor, index: Int) {
   }
 
   while cursor.index < index {
+    invariant start <= cursor.index <= index and @holds(cursor)
+
     cursor.index += 1
-    for step in @entries[cursor.index].steps { cursor.frame = cursor.frame.after(step) }
+    cursor.frame = retraced(cursor.frame, @entries[cursor.index].steps)
   }
+}
+
+fn retraced(take frame: Frame, steps: [Step]) -> Frame {
+  claim leads_to(old frame, steps, result)
+
+  for done, step in steps {
+    invariant leads_to(old frame, steps[..done], frame)
+
+    frame = frame.after(step)
+  }
+
+  frame
 }
 
 // Whether the frame before this one is still here. If it isn't, this is the start or a break.
@@ -107,7 +203,19 @@ pub fn Timeline.events_at(self, index: Int) -> [Event] {
   if @is_continued(index) { @entries[index].events } else { [] }
 }
 
+// What happens on the way from one frame to a later one.
+pub spec fn Timeline.events_between(self, from: Int, to: Int) -> [Event] {
+  if 0 <= from < to <= @last() { @events_between(from, to - 1) + @events_at(to) } else { [] }
+}
+
 pub fn Timeline.marks(self) -> List<Mark> {
+  // Each mark leads to the last frame before an event that's on the timeline, and each has a mark.
+  claim every mark in result {
+    0 <= mark.index < @last() and @events_at(mark.index + 1).has(mark.event)
+  }
+
+  claim result.size == range_list(0, @entries.size).sum(index => @events_at(index).size)
+
   var found = List<Mark>()
   for index, entry in @entries {
     for order, event in @events_at(index) {
@@ -120,6 +228,16 @@ pub fn Timeline.marks(self) -> List<Mark> {
 
 // The first and last frames of the latest snap's stretch.
 pub fn Timeline.snap_stretch(self) -> (Int, Int)? {
+  claim (result is none) == every index in 0..@entries.size { not @events_at(index).has(:snapped) }
+  claim if result is some((first, last)) { 0 <= first <= last < @entries.size }
+  claim every index, snap in @entries {
+    if @is_latest_snap(index) and result is some((first, last)) {
+      every other, entry in @entries {
+        if snap.time - 2s <= entry.time <= snap.time + 1s { first <= other <= last }
+      }
+    }
+  }
+
   for index in reverse 0..@entries.size {
     if not @events_at(index).has(:snapped) { continue }
     time = @entries[index].time
@@ -137,7 +255,15 @@ fn Timeline.shown_at(self, time: Duration) -> Int {
 }
 
 fn Timeline.whole_before(self, index: Int) -> Int {
+  claim 0 <= result <= index < @entries.size and @entries[result].whole is not none
+  claim every later in result + 1..=index { @entries[later].whole is none }
+
   var start = index
-  while @entries[start].whole is none { start -= 1 }
+  while @entries[start].whole is none {
+    invariant start <= index and every later in start + 1..=index { @entries[later].whole is none }
+
+    start -= 1
+  }
+
   start
 }
