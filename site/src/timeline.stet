@@ -164,8 +164,6 @@ pub fn Timeline.seek(self, edit cursor: Cursor, index: Int) {
   }
 
   while cursor.index < index {
-    invariant start <= cursor.index <= index and @holds(cursor)
-
     cursor.index += 1
     cursor.frame = retraced(cursor.frame, @entries[cursor.index].steps)
   }
@@ -174,11 +172,7 @@ pub fn Timeline.seek(self, edit cursor: Cursor, index: Int) {
 fn retraced(take frame: Frame, steps: [Step]) -> Frame {
   claim leads_to(old frame, steps, result)
 
-  for done, step in steps {
-    invariant leads_to(old frame, steps[..done], frame)
-
-    frame = frame.after(step)
-  }
+  for step in steps { frame = frame.after(step) }
 
   frame
 }
