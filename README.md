@@ -11,6 +11,8 @@ It's a web page that draws on a 2D canvas, written in Stet. Stet's pages are exp
 - **Touch the film.** A wet finger stirs it and tops it up, and a dry one pops it. Pointing at it measures it.
 - **Touch two skins together** to get a sleeve back, or dip again.
 - **Drag the backdrop** to look round. There are pause, slow motion and sound, and "Tips and keys" lists the shortcuts.
+- **Rewind** with the slider, the step buttons or the "," and "." keys, or press an event's mark. End the pause to play from there, or press "Replay the snap" or "r". "Back to now" returns to the present.
+- **Try something else** by doing anything to the bench in the past, or by "Go on from here". All that came after is forgotten.
 - **With the keyboard,** tab to the bench. The arrow keys move a pointer, and the space bar is its button.
 
 With Node 22.15 or later:
@@ -48,7 +50,7 @@ For any sizes, a freshly dipped open sleeve that's eased to the figure at 1 mm a
   - A piece drains away exactly when it's at least 3 seconds old and its liquid has flowed down to an average of 45 nm or less, and takes no other with it. Working out that average, from only the liquid that's on the film, is only tested.
   - A pop, a step of the motion or a flow of the liquid makes mist exactly when it takes away a piece that doesn't turn into other film. So the bubble leaves mist when the skins join, and the sleeve is then the only film.
   - The latest event, which the caption reports, always fits the pieces that there are.
-- **Proved** (lab.stet, app.stet): only a dry finger pops the film, and only a wet one stirs it. This rests on Stet's experimental model of a page.
+- **Proved** (lab.stet, frame.stet, app.stet): only a dry finger pops the film, and only a wet one stirs it, though the past shows what either did then. This rests on Stet's experimental model of a page.
 - **Proved** (mesh.stet): the tiles that are painted and pointed at are a full set for each piece that there is, and none for any other.
 - **Only tested:** where those tiles land, and so that a finger finds the piece that's under it and the stage shows it. So are that a dry finger does pop and a wet one does stir, that a stir stays where it's made, that the keys do what a mouse does, the hoops' glide, how fast the liquid drains, the caption's words, the lids, the red marks, the glow on a hoop, and that mist lasts to be seen, shows where its piece was, and clears.
 
@@ -61,24 +63,34 @@ The rule is about each layer of film, and the proof stops at the picture, which 
 
 ### With the sound on, each event makes one plip, and with it off the page is silent
 
-The events are a dip, a snap, a burst, a pop, a piece draining away and the skins joining. Turning the sound on makes a plip too, to show that it works.
+The events are a dip, a snap, a burst, a pop, a piece draining away and the skins joining. Turning the sound on makes a plip too, to show that it works. An event plips again each time that it's played through, and sliding, stepping and jumping are silent.
 
 - **Proved** (bench.stet): a dip adds one event to the bench's news. So does each pop, step of the motion or flow of the liquid that changes which pieces there are, and one that doesn't adds none. Taking the news gives all of it, once.
-- **Proved** (noises.stet, app.stet): the speaker is asked for one plip for each event that's passed on while the sound is on, and is never used while it's off. This too rests on Stet's model of a page.
+- **Proved** (noises.stet, app.stet): the speaker is asked for one plip for each event that's passed on while the sound is on, and is never used while it's off. Events are passed on only by an action or a frame of the screen. This too rests on Stet's model of a page.
 - **Only tested:** that the page passes the news on after each frame and each action, that the button turns the sound on and off, and each plip's pitch. The tests listen at a fake speaker, so nothing checks the tone that the real one makes (speaker.stet).
 
 ### The timeline holds what was watched, and tells one story
 
-- It holds every frame of the last 15 seconds, as they were watched, and the latest snap from 2 seconds before to 1 second after, however old that is. Paused or hidden time doesn't count, and a dip doesn't clear it. It takes 100 MB at most.
-- A frame that's seen again is exactly as it was, and looking back never changes the present. The view, the finger, slow motion and the sound aren't rewound.
-- Doing anything to the bench in the past makes that frame the present. Nothing that came after it is ever shown, marked or heard again.
-- Each event has a mark, which leads to the last frame before it. An event plips each time that it's played through, and sliding, stepping and jumping are silent.
-- The chart's trail is the sleeve's path over the 3 seconds up to the frame that's shown. It never joins one sleeve's path to another's.
+It holds every frame of the last 15 seconds, and the latest snap from 2 seconds before to 1 second after, however old that is. Paused or hidden time doesn't count, and a dip doesn't clear it. A frame is the bench, the chart's trail and how finely the film was painted, so the view, the finger, slow motion and the sound aren't rewound.
+
+- **Proved** (timeline.stet, player.stet):
+  - A frame that's seen again is exactly as it was. Its bench keeps all that's proved above of any bench.
+  - Sliding, stepping, jumping and playing the past change neither the present nor any other frame.
+  - An action in the past is done to the frame that's shown, and ends the pause. "Go on from here" makes that frame the present as it is. Either way, no later frame is left, and nor are its events.
+  - Dropping old frames keeps each one of the last 15 seconds and of the latest snap's stretch, and changes none.
+  - Each mark leads to the last frame before its event, and there are as many marks as events. There's a snap to replay exactly when one is on the timeline.
+  - Playing the past gives out just the events of the frames that it passes, in order.
+- **Only tested:** that each of the screen's frames is recorded, that old frames do go, which time counts, the pace of playing, where a replay starts and pauses, whether "Back to now" is paused, the controls and keys, the break, the notice, and that the canvas paints an equal frame with equal pixels.
+- **Only tested:** that it takes under 100 MB. One frame in every 0.15 seconds is kept whole, and the rest are worked out again from those. With two skins, the whole page measured 83 MB.
+
+### The trail is the sleeve's path over 3 seconds, and never joins two sleeves
+
+- **Proved** (trail.stet): following the bench leaves no point that's over 3 seconds old, and a sleeve that's just been dipped or joined starts a new line.
+- **Only tested:** that the trail has all of those 3 seconds, and that the chart draws its points and lines.
 
 ### The film is easy to see
 
-- A new skin's middle is a smooth patch of color, and the rail says that its numbers give the gap.
-- On a phone of 390 by 800, the film stays in view, at the full width's scale, while the air buttons, the sliders and the timeline are worked.
+- **Only tested:** a new skin's middle is a smooth patch, and the rail's numbers have a label. On a phone of 390 by 800, the film is as large as the width allows, and is on the screen together with the air buttons, the sliders and the timeline.
 
 ## Choices that the brief left open
 
@@ -90,6 +102,13 @@ The events are a dip, a snap, a burst, a pop, a piece draining away and the skin
 - The film moves more slowly than a real one, and time slows further for the snap. It stays round about the hoops' axis, so it doesn't sag.
 - The currents, the draining and the brightness at each angle are made to look right, and aren't exact physics.
 - Doing anything to the bench ends a pause. With reduced motion, the page opens paused.
+- The timeline may hold up to 0.15 seconds more than it has to at the start of each stretch. An event whose frame before has gone has no mark, and isn't heard.
+- A new snap lets the older one's stretch go. If the new one is then undone, the older one can be replayed only as far as its frames are still on the timeline.
+- "How long ago" is in watched time. A wait of over 0.3 seconds for a frame is taken for a hidden tab, and counts as one frame of 0.05.
+- The slider's right end is the present, paused. "Back to now" still works there, and sets the page running if it was. Pausing a replay ends it, so going on plays through to the live film.
+- A touch on the film in the past stirs or pops it. To measure it there on a touch screen, slide onto it from the backdrop.
+- Marks that would overlap sit side by side, and a tick on the slider shows each one's true place.
+- The film is painted more or less finely to suit the device, but only while it's live, so that a paused frame keeps its pixels.
 
 ## The code
 
@@ -98,11 +117,12 @@ It's all in site/src.
 | Part | Files |
 |-|-|
 | The rules | bench, film, hoops, and rules, which has the numbers that the claims use |
+| Time | frame, trail, timeline, player |
 | The film's shape | profile, tension, sleeve, skin, bubble, catenoid, space |
 | The liquid in it | liquid, current, layout, grid, scatter |
 | Its picture | optics, camera, mesh, outline, picture, spray, and engine, which runs the heavy work as Wasm |
 | The canvas | stage, scene, hardware, stand, detail |
 | The page's state | lab, pace, hand, keys, noises, speaker |
-| Its views | app, panel, waist_chart, color_chart, words |
+| Its views | app, panel, rewind, waist_chart, color_chart, words |
 
-The page uses Stet's look, icons, tooltips and shortcuts. It leaves out extra/gestures, which merges the pointers into one pan and zoom, because here each pointer holds a thing of its own. It leaves out toasts, because the caption describes a state that lasts.
+The page uses Stet's look, icons, tooltips and shortcuts. It leaves out extra/gestures, which merges the pointers into one pan and zoom, because here each pointer holds a thing of its own. It leaves out toasts, because the caption describes a state that lasts. It leaves out extra/undo, which keeps each step whole and goes back one at a time, where the timeline has to fit 100 MB and jump about.
