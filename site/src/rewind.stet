@@ -1,6 +1,7 @@
 // The timeline's controls, and the notice that says when the stage shows the past.
 import icons { Icon }
 import ./lab
+import ./timeline { Mark }
 import ./words
 
 live ago = lab.player.time_ago().map(time => words.ago(time))
@@ -75,14 +76,14 @@ view StepButton(label: Str, frames: Int) {
   </button>
 }
 
-// Each mark's box grows by the frames up to the next one. That puts it over its place on the slider
+// Each mark's box grows by the way to the next one. That puts it over its place on the slider
 // if there's room, and beside its neighbors if there isn't.
 view Marks() {
   <div class="marks">
-    <span style.flex-grow={@marks.first()?.index else 0}></span>
+    <span style.flex-grow={percent_of(@marks.first())}></span>
     for i, mark in @marks {
       (word, name) = words.names(mark.event)
-      <span class="mark" style.flex-grow={(@marks.get(i + 1)?.index else @last) - mark.index}>
+      <span class="mark" style.flex-grow={percent_of(@marks.get(i + 1)) - percent_of(mark)}>
         <button
           class="plain"
           class.snap={mark.event == :snapped}
@@ -100,7 +101,7 @@ view Marks() {
 view Ticks() {
   <div class="ticks">
     for mark in @marks {
-      <span class="tick" style.left="{percent_at(F64(mark.index))}%"></span>
+      <span class="tick" style.left="{percent_of(mark)}%"></span>
     }
     for i, index in lab.player.timeline.breaks() key i {
       <span
@@ -113,4 +114,8 @@ view Ticks() {
   </div>
 }
 
-fn percent_at(index: F64) -> F64 { (100.0 * index / F64(@last)).round_to(2) }
+// How far along the slider a mark is. With no mark, that's the right end.
+fn percent_of(mark: Mark?) -> F64 { mark.map(it => percent_at(F64(it.index))) else 100.0 }
+
+// It goes by half a percent, so that the live film doesn't pay to lay out the marks in every frame.
+fn percent_at(index: F64) -> F64 { (200.0 * index / F64(@last)).round() / 2.0 }
