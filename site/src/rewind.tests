@@ -324,3 +324,21 @@ test "with two skins, which take the most, the page stays under 100 MB and stops
   expect states(tab) == "capped capped" and 60_000_000 < full < 100_000_000
   expect tab.memory() < full + 2_000_000
 }
+
+test "dragging the thumb off a running film shows each place that it gets to" {
+  set_time_limit(120s)
+  tab = open_bench(settling: 2s)
+  tab.type("Gap", "90")
+  wait(2s)
+  box = tab.bounding_box("Rewind")
+  tab.point_at("Rewind", box.width - 8.0, box.height / 2.0)
+  tab.pointer_down()
+  for (share, shown) in [(0.25, "joined joined"), (0.9, "capped capped"), (0.4, "joined joined")] {
+    tab.point_at("Rewind", share * box.width, box.height / 2.0)
+    wait(50ms)
+    expect states(tab) == shown and is_drawn(tab, 0.0, 25.0) == (shown == "joined joined")
+  }
+
+  tab.pointer_up()
+  expect is_paused(tab) and marks(tab) == ["Snap"]
+}
