@@ -80,7 +80,7 @@ It holds every frame of the last 15 seconds, and the latest snap from 2 seconds 
   - Dropping old frames keeps each one of the last 15 seconds and of the latest snap's stretch, and changes none.
   - Each mark leads to the last frame before its event, and there are as many marks as events. There's a snap to replay exactly when one is on the timeline.
   - Playing the past gives out just the events of the frames that it passes, in order.
-- **Only tested:** that each of the screen's frames is recorded, that old frames do go, which time counts, the pace of playing, where a replay starts and pauses, whether "Back to now" is paused, the controls and keys, the break, the notice, and that the canvas paints an equal frame with equal pixels.
+- **Only tested:** that each of the screen's frames is recorded with all of its events, that old frames do go, which time counts, the pace of playing, where a replay starts and pauses, whether "Back to now" is paused, the controls and keys, the break, the notice, and that the canvas paints an equal frame with equal pixels.
 - **Only tested:** that it takes under 100 MB. One frame in every 0.15 seconds is kept whole, and the rest are worked out again from those. With two skins, the whole page measured 83 MB.
 
 ### The trail is the sleeve's path over 3 seconds, and never joins two sleeves
