@@ -15,6 +15,9 @@ pub fn Bubble.pinched_from(parent: Sleeve, hoops: Hoops) -> Bubble {
   claim identical(result.center, Vector { x: parent.shape.waist().x })
 
   radius = 2.5 + 0.07 * min(hoops.left, hoops.right)
+
+  // Settling this here keeps the prover out of the liquid's sums.
+  prove is_tiny(radius) and radius <= hoops.left / 5.0 and radius <= hoops.right / 5.0
   neck = share_at(parent.shape.waist_index())
 
   // A thread of film is blown up into a ball, so the bubble is thinner than the neck was.
