@@ -4,6 +4,10 @@ Two brass hoops are joined by a sleeve of soap film. Draw them apart, and its wa
 
 It's a web page that draws on a 2D canvas, written in Stet. Stet's pages are experimental, and this one has only been tried in Chromium.
 
+## An open question for the owner
+
+**Should the pin outlive going on from an earlier frame?** The pin's ticket says that it stays "whatever I go on to do". But going on from a frame forgets all that came after it, and the timeline must tell one story, in which nothing that was forgotten is shown or marked again. A later pinned frame would be from a story that no longer happened, with no place in this one's time. So in just that case the older rule wins, and the pin goes with its frame. The page warns of it while an earlier frame is shown. Going on from the pinned frame, or from any later one, keeps the pin.
+
 ## Using it
 
 - **Drag a hoop** by its wire or its knob, or use the sliders, which also set the hoops' sizes. Past the red marks, an open sleeve collapses.
@@ -13,6 +17,7 @@ It's a web page that draws on a 2D canvas, written in Stet. Stet's pages are exp
 - **Drag the backdrop** to look round. There are pause, slow motion and sound, and "Tips and keys" lists the shortcuts.
 - **Rewind** with the slider, the step buttons or the "," and "." keys, or press an event's mark. End the pause to play from there, or press "Replay the snap" or "r". "Back to now" returns to the present.
 - **Try something else** by doing anything to the bench in the past, or by "Go on from here". All that came after is forgotten.
+- **Pin a frame** with "Pin this frame" or "k", and press its mark to come back to it, however old it gets. There the button reads "Unpin".
 - **With the keyboard,** tab to the bench. The arrow keys move a pointer, and the space bar is its button.
 
 With Node 22.15 or later:
@@ -83,6 +88,10 @@ It holds every frame of the last 15 seconds, and the latest snap from 2 seconds 
 - **Only tested:** that each of the screen's frames is recorded with all of its events, that old frames do go, which time counts, the pace of playing, where a replay starts and pauses, whether "Back to now" is paused, the controls and keys, the break, the notice, and that the canvas paints an equal frame with equal pixels.
 - **Only tested:** that it takes under 100 MB. One frame in every 0.15 seconds is kept whole, and the rest are worked out again from those. With two skins, the whole page measured 83 MB.
 
+### There's at most one pin, and its mark leads to the very frame that was pinned
+
+Pinning and unpinning never change the film, which frame is shown or whether it's running, and make no sound. The pinned frame stays in its place in time until it's unpinned, another is pinned, or the film goes on from an earlier frame. An old frame that has lost its pin goes once the film is live again.
+
 ### The trail is the sleeve's path over 3 seconds, and never joins two sleeves
 
 - **Proved** (trail.stet): following the bench leaves no point that's over 3 seconds old, and a sleeve that's just been dipped or joined starts a new line.
@@ -107,6 +116,8 @@ It holds every frame of the last 15 seconds, and the latest snap from 2 seconds 
 - "How long ago" is in watched time. A wait of over 0.3 seconds for a frame is taken for a hidden tab, and counts as one frame of 0.05.
 - The slider's right end is the present, paused. "Back to now" still works there, and sets the page running if it was. Pausing a replay ends it, so going on plays through to the live film.
 - A touch on the film in the past stirs or pops it. To measure it there on a touch screen, slide onto it from the backdrop.
+- The pin keeps just its own frame. Playing on from an old one jumps straight to the next frame that's left.
+- A pin on the last frame before an event has its mark to the left of the event's.
 - Marks that would overlap sit side by side, and a tick on the slider shows each one's true place.
 - The film is painted more or less finely to suit the device, but only while it's live, so that a paused frame keeps its pixels.
 
