@@ -24,13 +24,20 @@ data Entry {
   seen: ProofOnly<Frame>,
 }
 
-pub type Timeline { entries: List<Entry>, pub readonly present: Frame }
+// The pin has its own copy of its frame, for when the frames that it's worked out from go.
+data Pin { index: Int, frame: Frozen<Frame> }
+
+pub type Timeline { entries: List<Entry>, pub readonly present: Frame, pin: Pin? = none }
   claim @entries.size > 0 and identical(@entries[@entries.size - 1].seen, @present)
   // It's one story: each frame is kept whole, or is what its steps made of the one before it.
   claim every index in 0..@entries.size { is_recoverable(@entries, index) }
   claim every entry in @entries { entry.time == entry.seen.time }
   claim every later in 0..@entries.size {
     every earlier in 0..later { @entries[earlier].time <= @entries[later].time }
+  }
+  // The pin is on the very frame that was pinned.
+  claim if @pin is some(pin) {
+    0 <= pin.index < @entries.size and identical(pin.frame.value, @entries[pin.index].seen)
   }
 
 spec fn is_recoverable(entries: [Entry], index: Int) -> Bool {
@@ -71,8 +78,15 @@ pub spec fn Timeline.agrees_with(self, other: Timeline, end: Int) -> Bool {
     and every index in 0..end { identical(@entries[index], other.entries[index]) }
 }
 
+// It has this frame and its events, whether or not it keeps the frame whole.
 spec fn Timeline.has(self, entry: Entry) -> Bool {
-  any held in @entries { identical(held, entry) }
+  any held in @entries {
+    identical(Entry { ..held, whole: none }, Entry { ..entry, whole: none })
+  }
+}
+
+pub spec fn Timeline.pinned_frame(self) -> Frame? {
+  if @pin is some(pin) { pin.frame.value } else { none }
 }
 
 spec fn Timeline.is_latest_snap(self, index: Int) -> Bool {
@@ -91,17 +105,36 @@ pub fn Timeline.new(first: Frame) -> Timeline {
 
 pub fn Timeline.last(self) -> Int { @entries.size - 1 }
 pub fn Timeline.lasted(self, index: Int) -> Duration { @entries[index].lasted }
+pub fn Timeline.pin_index(self) -> Int? { @pin?.index }
 
-// Takes a step in the present. If nobody has seen the last frame yet, the step is part of that one.
+pub fn Timeline.is_pin_after(self, index: Int) -> Bool { @pin is some(pin) and pin.index > index }
+
+pub fn Timeline.pin_at(edit self, take cursor: Cursor) {
+  proved require @holds(cursor)
+  claim @pin_index() == cursor.index and identical(@pinned_frame(), some(cursor.frame))
+  claim identical(self, Timeline { ..old self, pin: @pin })
+
+  @pin = Pin { index: cursor.index, frame: Frozen.of(cursor.frame) }
+}
+
+pub fn Timeline.unpin(edit self) {
+  claim identical(self, Timeline { ..old self, pin: none })
+
+  @pin = none
+}
+
+// Takes a step in the present. If nobody has seen or pinned the last frame yet, the step is part of
+// that one.
 pub fn Timeline.record(edit self, step: Step, is_new_frame: Bool) {
   claim identical(@present, (old @present).after(step))
   claim old @last() <= @last() <= old @last() + 1 and @agrees_with(old self, @last())
+  claim identical(@pin, old @pin)
   claim if is_new_frame {
     @last() == old @last() + 1 and @events_at(@last()) == @present.news
   }
 
   (before, number) = (@present.time, @entries[@last()].number + 1)
-  if is_new_frame or @entries[@last()].whole is not none {
+  if is_new_frame or @entries[@last()].whole is not none or @pin_index() == @last() {
     @entries.push(Entry { number, time: before, seen: proof_only(@present) })
   }
 
@@ -116,8 +149,9 @@ pub fn Timeline.record(edit self, step: Step, is_new_frame: Bool) {
 }
 
 // Drops the frames that aren't recent or part of the latest snap, and that those don't build on.
+// The pinned frame stays too.
 pub fn Timeline.drop_old(edit self) {
-  claim identical(@present, old @present)
+  claim identical(@present, old @present) and identical(@pinned_frame(), old @pinned_frame())
   claim every entry in @entries { (old self).has(entry) }
 
   // These have their own copy of the times, so that a slip in the code's can't move them.
@@ -136,16 +170,34 @@ pub fn Timeline.drop_old(edit self) {
   kept = @whole_before(@shown_at(@present.time - recent))
   (first, last) = @snap_stretch() else (kept, kept)
   start = min(@whole_before(first), kept)
-  if last < kept { @entries.remove_range(last + 1, kept) }
-  @entries.remove_range(0, start)
+  if last < kept { @drop_unpinned(last + 1, kept) }
+  @drop_unpinned(0, start)
 }
 
-// Makes the cursor's frame the present, and forgets all that came after it.
+// Drops the frames from `from` up to `to`, except for a pinned one, which then has to stand alone.
+fn Timeline.drop_unpinned(edit self, from: Int, to: Int) {
+  proved require 0 <= from <= to < @entries.size and @entries[to].whole is not none
+
+  if edit @pin is some(pin) and from <= pin.index < to {
+    @entries[pin.index].whole = pin.frame
+    @entries.remove_range(pin.index + 1, to)
+    @entries.remove_range(from, pin.index)
+    pin.index = from
+  } else {
+    @entries.remove_range(from, to)
+    if edit @pin is some(pin) and pin.index >= to { pin.index -= to - from }
+  }
+}
+
+// Makes the cursor's frame the present, and forgets all that came after it. That goes for a pinned
+// frame too, or the timeline would tell two stories.
 pub fn Timeline.cut_to(edit self, take cursor: Cursor) {
   proved require @holds(cursor)
   claim identical(@present, cursor.frame)
   claim @last() == cursor.index and @agrees_with(old self, cursor.index + 1)
+  claim identical(@pin, if old @is_pin_after(cursor.index) { none } else { old @pin })
 
+  if @is_pin_after(cursor.index) { @pin = none }
   @entries.truncate(cursor.index + 1)
   @present = cursor.frame
 }

@@ -116,3 +116,81 @@ test "events that share a frame each have a mark" {
   [one, other] = timeline.marks() else panic("there aren't two marks")
   expect timeline.last() == 1 and (one.index, other.index) == (0, 0) and one.id != other.id
 }
+
+fn Timeline.pin_frame(edit self, index: Int) -> Frame {
+  cursor = @cursor_at(index)
+  @pin_at(cursor)
+  cursor.frame
+}
+
+fn Timeline.at_pin(self) -> Frame { @cursor_at(@pin_index() else panic("there's no pin")).frame }
+fn Timeline.whole_count(self) -> Int { @entries.count(entry => entry.whole is not none) }
+
+test "a pinned frame stays by itself however old it gets, and goes once it has lost its pin" {
+  var timeline = fresh()
+  timeline.watch(300ms, frame_time: 50ms)
+
+  // Frames 0, 3 and 6 are kept whole, and 6 is the present.
+  pinned = timeline.pin_frame(each(0..=6))
+  timeline.clear()
+  for _ in 0..400 {
+    timeline.watch(50ms, frame_time: 50ms)
+    expect timeline.at_pin() == pinned and timeline.breaks().size <= 1
+  }
+
+  expect timeline.pin_index() == 0 and timeline.breaks() == [1]
+  timeline.unpin()
+  expect timeline.cursor_at(0).frame == pinned
+  timeline.watch(100ms)
+  expect timeline.breaks().is_empty() and timeline.time_at(0) > 5s
+}
+
+test "a pin keeps its place before, in or after an old snap's stretch, and outlasts that" {
+  set_time_limit(120s)
+  (offset, breaks) = each((-25, 2), (-10, 1), (-1, 1), (0, 1), (10, 1), (11, 1), (12, 2))
+  var timeline = fresh()
+  timeline.watch(3s)
+  time = timeline.snap()
+  snap_index = timeline.last()
+  timeline.watch(1200ms)
+  pinned = timeline.pin_frame(snap_index + offset)
+  timeline.clear()
+  timeline.watch(20s)
+  (first, last) = timeline.snap_stretch() else panic("the snap has gone")
+  expect timeline.time_at(first) == time - 2100ms and timeline.time_at(last) == time + 1s
+  expect timeline.at_pin() == pinned and timeline.breaks().size == breaks
+
+  timeline.act(:dip)
+  _ = timeline.snap()
+  expect timeline.at_pin() == pinned and timeline.pin_index() == 0 and timeline.breaks() == [1]
+  expect timeline.events() == [:dipped, :snapped]
+}
+
+test "no later step becomes part of a frame that's pinned before it's seen" {
+  var timeline = fresh()
+  timeline.act(:pump(:puff))
+  pinned = timeline.pin_frame(1)
+  timeline.record(:act(:pop(:sleeve, Place {})), false)
+  expect timeline.last() == 2 and timeline.at_pin() == pinned
+}
+
+test "a cut keeps the pin unless it forgets the pinned frame" {
+  (index, expected) = each((2, none), (3, some(3)), (4, some(3)))
+  var timeline = fresh()
+  timeline.watch(500ms)
+  _ = timeline.pin_frame(3)
+  timeline.cut_to(timeline.cursor_at(index))
+  timeline.watch(500ms)
+  expect timeline.pin_index() == expected
+}
+
+test "pinning one frame after another keeps no more of them whole" {
+  var timeline = fresh()
+  timeline.clear()
+  for _ in 0..1000 {
+    timeline.watch(20ms, frame_time: 20ms)
+    _ = timeline.pin_frame(timeline.last())
+  }
+
+  expect timeline.whole_count() <= 102 and timeline.breaks().is_empty()
+}
