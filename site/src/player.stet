@@ -17,7 +17,13 @@ pub type Player {
   // A frame that's seen again is exactly as it was.
   claim if @visit is some(visit) { @timeline.holds(visit.cursor) }
   // Looking back never changes the present, or any other frame.
-  claim every method except [go_on, act, advance] { identical(@timeline, old @timeline) }
+  claim every method except [go_on, act, advance, toggle_pin] {
+    identical(@timeline, old @timeline)
+  }
+  // The pinned frame stays, however much time passes.
+  claim every method except [go_on, act, toggle_pin] {
+    identical(@timeline.pinned_frame(), old @timeline.pinned_frame())
+  }
 
 pub fn Player.new(first: Frame, is_paused: Bool = false) -> Player {
   Player { timeline: Timeline(first), is_paused }
@@ -34,6 +40,11 @@ pub fn Player.is_looking_back(self) -> Bool { @visit is not none }
 
 pub fn Player.is_live(self) -> Bool { @visit is none and not @is_paused }
 
+pub fn Player.is_at_pin(self) -> Bool { @timeline.pin_index() == @index() }
+
+// Going on from here would forget the pinned frame.
+pub fn Player.is_before_pin(self) -> Bool { @timeline.is_pin_after(@index()) }
+
 // It's none at the present.
 pub fn Player.time_ago(self) -> Duration? {
   if @index() == @timeline.last() { none } else { @timeline.present.time - @shown().time }
@@ -42,6 +53,7 @@ pub fn Player.time_ago(self) -> Duration? {
 // An index that's past either end means that end.
 pub fn Player.go_to(edit self, index: Int) {
   claim @is_paused and @index() == index.clamp(0, @timeline.last())
+  claim if @timeline.pin_index() == index { identical(@timeline.pinned_frame(), some(@shown())) }
 
   was_paused = @visit?.was_paused else @is_paused
   var cursor = @visit.take()?.cursor else @timeline.at_present()
@@ -68,10 +80,42 @@ pub fn Player.replay_snap(edit self) {
   @is_paused = false
 }
 
+// Moves the pin to the frame that's shown, or takes it out if it's there already.
+pub fn Player.toggle_pin(edit self) {
+  claim if old @timeline.pin_index() == old @index() {
+    @timeline.pin_index() is none
+  } else {
+    @timeline.pin_index() == @index() and identical(@timeline.pinned_frame(), some(old @shown()))
+  }
+
+  // It changes no frame, nor which is shown, nor whether it's running.
+  claim identical(self, Player { ..old self, timeline: @timeline })
+  claim identical(@shown(), old @shown()) and identical(@timeline.present, old @timeline.present)
+  claim @timeline.last() == old @timeline.last()
+    and @timeline.agrees_with(old @timeline, @timeline.last() + 1)
+
+  if @is_at_pin() {
+    @timeline.unpin()
+  } else {
+    @timeline.pin_at(@visit?.cursor else @timeline.at_present())
+  }
+}
+
+// Only going on from an earlier frame can take the pin away, and that always does.
+spec fn Player.keeps_pin_unless_later(self, before: Player) -> Bool {
+  if before.timeline.pin_index() is some(pinned) and pinned <= before.index() {
+    @timeline.pin_index() == pinned
+      and identical(@timeline.pinned_frame(), before.timeline.pinned_frame())
+  } else {
+    @timeline.pin_index() is none
+  }
+}
+
 // Makes the frame that's shown the present, and lets it run.
 pub fn Player.go_on(edit self) {
   claim @is_live() and identical(@timeline.present, old @shown())
   claim @timeline.last() == old @index() and @timeline.agrees_with(old @timeline, old @index() + 1)
+  claim @keeps_pin_unless_later(old self)
 
   if @visit.take() is some(visit) {
     @timeline.cut_to(visit.cursor)
@@ -88,7 +132,7 @@ pub fn Player.act(edit self, action: Action) -> List<Event> {
   claim @is_live() and identical(@timeline.present, (old @shown()).after(:act(action)))
   claim old @index() <= @timeline.last() <= old @index() + 1
   claim @timeline.agrees_with(old @timeline, @timeline.last())
-  claim result == @timeline.present.news
+  claim result == @timeline.present.news and @keeps_pin_unless_later(old self)
 
   @go_on()
   @timeline.record(:act(action), @is_seen)

@@ -89,8 +89,42 @@ test "what's done just before a pause is a frame of its own" {
   expect player.timeline.last() == 4 and player.shown() == paused
 }
 
+test "pinning and unpinning in the middle of a replay leave it to play to its end" {
+  var player = fresh()
+  _ = player.watch(30) + player.act(pull) + player.watch(30)
+  player.replay_snap()
+  var untouched = copy player
+  for _ in 0..35 {
+    player.toggle_pin()
+    expect player.watch(1) == untouched.watch(1)
+    expect player.shown() == untouched.shown() and player.is_paused == untouched.is_paused
+  }
+
+  expect player.is_paused and player.time_ago() is not none
+}
+
+test "an old frame that has lost its pin can be seen until the film is live again" {
+  var player = fresh()
+  _ = player.watch(2)
+  player.toggle_pin()
+  pinned = copy player.shown()
+  _ = player.act(pop) + player.watch(200)
+  player.toggle_pause()
+  player.go_to(0)
+  player.toggle_pin()
+  _ = player.watch(5)
+  expect player.shown() == pinned and player.timeline.pin_index() is none
+
+  player.back_to_now()
+  _ = player.watch(5)
+  expect player.timeline.breaks() == [1]
+  player.toggle_pause()
+  _ = player.watch(1)
+  expect player.timeline.breaks().is_empty()
+}
+
 type Frames = Int where 1 <= it <= 12
-type Move = watch(Frames) | pull | pop | dip | back(u8) | on | pause | now | go_on
+type Move = watch(Frames) | pull | pop | dip | back(u8) | on | pause | now | go_on | pin | to_pin
 type Moves = List<Move> where it.size <= 24
 
 // The ticket's rules, on a plain list that keeps every frame whole and drops none for its age. Each
@@ -100,6 +134,7 @@ type Model {
   at: Int = 0,
   is_paused: Bool = false,
   left_paused: Bool? = none,
+  pin: Int? = none,
 }
 
 fn Model.go_to(edit self, at: Int) {
@@ -108,6 +143,7 @@ fn Model.go_to(edit self, at: Int) {
 
 fn Model.go_on(edit self) {
   @story.truncate(@at + 1)
+  if @pin is some(pinned) and pinned >= @story.size { @pin = none }
   (@left_paused, @is_paused) = (none, false)
 }
 
@@ -131,6 +167,12 @@ fn Model.watch(edit self, action: Action?) -> List<Event> {
   if is_moving { @at += 1 }
   if @at == @story.size - 1 { @left_paused = none }
   if is_moving { @story[@at].1 } else { [] }
+}
+
+fn Player.frame_at(self, index: Int) -> Frame {
+  var cursor = @timeline.at_present()
+  @timeline.seek(edit cursor, index)
+  cursor.frame
 }
 
 test "whatever is done, the player shows, marks and sounds what a list of every frame would" (
@@ -171,14 +213,23 @@ test "whatever is done, the player shows, marks and sounds what a list of every 
         player.go_on()
         model.go_on()
       }
+      :pin => {
+        player.toggle_pin()
+        model.pin = if model.pin == model.at { none } else { model.at }
+      }
+      :to_pin => if (player.timeline.pin_index(), model.pin) is (some(index), some(at)) {
+        player.go_to(index)
+        model.go_to(at)
+      }
     }
 
     expect player.shown() == model.story[model.at].0 and player.is_paused == model.is_paused
     expect player.timeline.present == model.story[model.story.size - 1].0
+    pinned = player.timeline.pin_index().map(index => player.frame_at(index))
+    expect pinned == model.pin.map(at => model.story[at].0)
+    expect player.is_at_pin() == (model.pin == model.at)
     for mark in player.timeline.marks() {
-      var cursor = player.timeline.at_present()
-      player.timeline.seek(edit cursor, mark.index)
-      expect model.story[cursor.frame.time / 1s + 1].1.has(mark.event)
+      expect model.story[player.frame_at(mark.index).time / 1s + 1].1.has(mark.event)
     }
   }
 }
