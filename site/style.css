@@ -110,6 +110,9 @@ h1 {
 .track input { display: block; width: 100%; height: 1.75rem; margin: 0 }
 .ways { display: flex; flex: 1 1 auto; flex-wrap: wrap; justify-content: center; gap: 0.4rem }
 
+/* Its width is fixed, so that the row doesn't wrap and resize the stage when its words change. */
+.pinning { width: 6.5rem; padding-inline: 0 }
+
 /* The thumb's middle stops half a rem short of each end, and a mark is centered on its frame. */
 .marks {
   display: flex;
@@ -138,6 +141,7 @@ h1 {
 }
 
 .mark .snap { background: #3a3020; color: #ffd98a }
+.mark .pin { border-radius: 0.75rem; background: var(--past); color: var(--backdrop); font-weight: 600 }
 .ticks { position: absolute; inset: auto 0.5rem 0; height: 1.75rem; pointer-events: none; contain: size layout }
 .ticks span { position: absolute; translate: -50% }
 .tick { top: 0; width: 1px; height: 40%; background: var(--quiet) }
@@ -149,6 +153,10 @@ h1 {
   background: var(--backdrop);
   transform: skewX(-20deg);
 }
+
+/* One frame takes next to no room, so the breaks beside a pin stand clear of it. */
+.break.before-pin { margin-left: -7px }
+.break.after-pin { margin-left: 7px }
 
 /* The panel */
 
@@ -317,7 +325,10 @@ aside h2 {
   .caption { height: 3.75rem; padding: 0 0.5rem; font-size: 0.8rem; line-height: 1.35 }
   .caption strong { font-size: 1.15rem }
   .rewind { padding: 0 0.5rem 0.35rem }
-  .ways button { padding-inline: 0.5rem }
+
+  /* A second row would push the air buttons off the screen, so the words wrap instead. */
+  .ways { display: grid; grid-template-columns: repeat(4, minmax(0, 1fr)); gap: 0.25rem }
+  .ways button { width: auto; height: 2.25rem; padding: 0 0.2rem; line-height: 1.15; white-space: normal }
 
   aside { display: block }
   aside section { gap: 0.15rem; padding: 0.3rem 1rem }

@@ -209,7 +209,7 @@ test "on a phone, the film is as large as the width allows, and in view with eve
   expect box.y >= 0.0 and box.width == 390.0 and box.height / 184.0 >= 390.0 / 230.0
   for control in [
     "Puff in", "Sip out", "Trap the air", "Gap", "Left hoop", "Right hoop", "Rewind", "Step back",
-    "Step on", "Replay the snap", "Go on from here", "Back to now", mark("Dip"),
+    "Step on", "Replay the snap", "Go on from here", "Back to now", "Pin this frame", mark("Dip"),
   ] {
     place = tab.bounding_box(control)
     expect place.y >= box.y + box.height and place.y + place.height <= 800.0

@@ -3,7 +3,7 @@ import widgets/shortcuts { Command }
 import ./hand
 import ./lab
 
-type Action = dip | swap_finger | touch | pause | slow | step_back | step_on | replay
+type Action = dip | swap_finger | touch | pause | slow | step_back | step_on | replay | pin
 
 const commands: List<Command<Action>> = [
   Command { id: :dip, label: "Dip the hoops", keys: "d" },
@@ -14,6 +14,7 @@ const commands: List<Command<Action>> = [
   Command { id: :step_back, label: "Step back a frame", keys: "," },
   Command { id: :step_on, label: "Step on a frame", keys: "." },
   Command { id: :replay, label: "Replay the snap", keys: "r" },
+  Command { id: :pin, label: "Pin or unpin this frame", keys: "k" },
 ]
 
 var listener = shortcuts.Listener()
@@ -29,6 +30,7 @@ pub fn press(event: KeyEvent) {
     :step_back => lab.step(-1)
     :step_on => lab.step(1)
     :replay => lab.replay_snap()
+    :pin => lab.toggle_pin()
   }
 }
 

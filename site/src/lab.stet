@@ -42,6 +42,7 @@ pub fn step(frames: Int) { @player.go_to(@player.index() + frames) }
 pub fn replay_snap() { @player.replay_snap() }
 pub fn back_to_now() { @player.back_to_now() }
 pub fn go_on() { @player.go_on() }
+pub fn toggle_pin() { @player.toggle_pin() }
 
 pub fn dip() { act(:dip) }
 pub fn set_gap(gap: F64) { act(:aim(@bench.wanted.with_gap(gap))) }

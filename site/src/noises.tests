@@ -207,3 +207,18 @@ test "an event that has been forgotten isn't heard again" {
   wait(2s)
   expect heard() == [tiny_pop, dip, pop, dip]
 }
+
+test "pinning a frame, going to it and unpinning it are silent, even if it has an event" {
+  set_time_limit(120s)
+  tab = open_with_sound()
+  wait(3s)
+  has_dip = each(false, true)
+  if has_dip { tab.click("Dip again") }
+  tab.click("Pin this frame")
+  wait(2s)
+  tab.press_in(mark("Pin"), "enter")
+  wait(100ms)
+  tab.click("Unpin")
+  wait(100ms)
+  expect heard() == if has_dip { [tiny_pop, dip] } else { [tiny_pop] }
+}

@@ -229,7 +229,11 @@ test "whatever is done, the player shows, marks and sounds what a list of every 
     expect pinned == model.pin.map(at => model.story[at].0)
     expect player.is_at_pin() == (model.pin == model.at)
     for mark in player.timeline.marks() {
-      expect model.story[player.frame_at(mark.index).time / 1s + 1].1.has(mark.event)
+      at = player.frame_at(mark.index).time / 1s
+      match mark.subject {
+        :event(event) => expect model.story[at + 1].1.has(event)
+        :pin => expect model.pin == at
+      }
     }
   }
 }

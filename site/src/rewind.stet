@@ -37,6 +37,9 @@ pub view Rewind() {
       <StepButton label="Step on" frames={1}/>
     </div>
     <div class="ways">
+      <button class="small pinning" on.click={lab.toggle_pin()}>
+        if lab.player.is_at_pin() { "Unpin" } else { "Pin this frame" }
+      </button>
       <button
         class="small"
         disabled={lab.player.timeline.snap_stretch() is none}
@@ -82,11 +85,12 @@ view Marks() {
   <div class="marks">
     <span style.flex-grow={percent_of(@marks.first())}></span>
     for i, mark in @marks {
-      (word, name) = words.names(mark.event)
+      (word, name) = words.names(mark.subject)
       <span class="mark" style.flex-grow={percent_of(@marks.get(i + 1)) - percent_of(mark)}>
         <button
           class="plain"
-          class.snap={mark.event == :snapped}
+          class.snap={mark.subject == :event(:snapped)}
+          class.pin={mark.subject == :pin}
           aria-label={name}
           data-tip={name}
           on.click={lab.go_to(mark.index)}
@@ -106,6 +110,8 @@ view Ticks() {
     for i, index in lab.player.timeline.breaks() key i {
       <span
         class="break"
+        class.before-pin={lab.player.timeline.pin_index() == index}
+        class.after-pin={lab.player.timeline.pin_index() == index - 1}
         role="img"
         aria-label="A break in the timeline"
         style.left="{percent_at(F64(index) - 0.5)}%"
@@ -118,4 +124,5 @@ view Ticks() {
 fn percent_of(mark: Mark?) -> F64 { mark.map(it => percent_at(F64(it.index))) else 100.0 }
 
 // It goes by half a percent, so that the live film doesn't pay to lay out the marks in every frame.
-fn percent_at(index: F64) -> F64 { (200.0 * index / F64(@last)).round() / 2.0 }
+// The pin can be on the only frame that there is, which is at the left end.
+fn percent_at(index: F64) -> F64 { (200.0 * index / F64(max(@last, 1))).round() / 2.0 }

@@ -1,31 +1,13 @@
 import test_tabs { BrowserTab, TestColor, becomes_true, css, role, wait }
 import ./visit {
-  headline, is_drawn, is_paused, mark, marks, on_stage, open_bench, past, point_at, poke, stage,
-  states, trail_lines,
+  headline, is_drawn, is_paused, mark, marks, note, on_stage, open_bench, past, point_at, poke,
+  stage, states, trail_lines,
 }
 
 with test_tabs
 
 fn slider(tab: BrowserTab) -> Text { tab.value("Rewind") }
 fn is_at_right_end(tab: BrowserTab) -> Bool { tab.attribute("Rewind", "max") == slider(tab) }
-
-// A grid of the stage's pixels, and all the words and numbers that describe the bench.
-fn note(tab: BrowserTab) -> (List<TestColor>, List<Text>) {
-  point_at(tab, 0.0, 5.0)
-  wait(100ms)
-  expect tab.has_text(css(".reading"), " nm thick")
-  box = tab.bounding_box(stage)
-  colors = List.filled_by(
-    64,
-    i => tab.color_at(
-      stage,
-      box.width / 2.0 + 20.0 * F64(i % 8 - 4),
-      box.height / 2.0 + 20.0 * F64(i / 8 - 5),
-    ),
-  )
-  chart = [tab.attribute(css(".trail"), "d"), tab.attribute(css(".waist-chart circle"), "cy")]
-  (colors, tab.texts(css(".figures dd, .reading, .caption, .amount")) + chart.filter_map(it => it))
-}
 
 test "a stirred frame is seen again exactly as it was, and the present waits for minutes" {
   set_time_limit(240s)

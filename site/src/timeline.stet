@@ -68,8 +68,11 @@ pub spec fn Timeline.holds(self, cursor: Cursor) -> Bool {
 // A frame that has been worked out, and where it is on the timeline.
 pub data Cursor { index: Int, frame: Frame }
 
-// `id` stays the same as older frames go, and `index` is that of the last frame before the event.
-pub data Mark { key id: (Int, Int), event: Event, index: Int }
+pub type Subject = event(Event) | pin
+
+// `id` stays the same as older frames go. `index` is that of the last frame before an event, or of
+// the pinned frame itself.
+pub data Mark { key id: (Int, Int), subject: Subject, index: Int }
 
 // It has the frames that `other` has before `end`, just as they are there, with their events.
 pub spec fn Timeline.agrees_with(self, other: Timeline, end: Int) -> Bool {
@@ -255,17 +258,27 @@ pub spec fn Timeline.events_between(self, from: Int, to: Int) -> [Event] {
 }
 
 pub fn Timeline.marks(self) -> List<Mark> {
-  // Each mark leads to the last frame before an event that's on the timeline, and each has a mark.
+  // Each mark leads to the pinned frame, or the last one before an event that's on the timeline.
   claim every mark in result {
-    0 <= mark.index < @last() and @events_at(mark.index + 1).has(mark.event)
+    match mark.subject {
+      :event(event) => 0 <= mark.index < @last() and @events_at(mark.index + 1).has(event)
+      :pin => @pin_index() == mark.index
+    }
   }
 
-  claim result.size == range_list(0, @entries.size).sum(index => @events_at(index).size)
+  // The pin has one mark, and so does each event.
+  spec pins = if @pin is none { 0 } else { 1 }
+  claim result.count(mark => mark.subject == :pin) == pins
+  claim result.size == pins + range_list(0, @entries.size).sum(index => @events_at(index).size)
 
   var found = List<Mark>()
   for index, entry in @entries {
     for order, event in @events_at(index) {
-      found.push(Mark { id: (entry.number, order), event, index: index - 1 })
+      found.push(Mark { id: (entry.number, order), subject: :event(event), index: index - 1 })
+    }
+
+    if @pin_index() == index {
+      found.push(Mark { id: (entry.number, -1), subject: :pin, index })
     }
   }
 

@@ -38,7 +38,10 @@ fn Timeline.cursor_at(self, index: Int) -> Cursor {
 }
 
 fn Timeline.time_at(self, index: Int) -> Duration { @entries[index].time }
-fn Timeline.events(self) -> List<Event> { @marks().map(mark => mark.event) }
+
+fn Timeline.events(self) -> List<Event> {
+  @marks().filter_map(mark => if mark.subject is :event(event) { event } else { none })
+}
 
 test "each frame comes back as it was, going either way" {
   var timeline = fresh()
@@ -193,4 +196,14 @@ test "pinning one frame after another keeps no more of them whole" {
   }
 
   expect timeline.whole_count() <= 102 and timeline.breaks().is_empty()
+}
+
+test "the pin's mark comes after the event that leads to its frame, and before the next" {
+  var timeline = fresh()
+  timeline.act(:dip)
+  _ = timeline.pin_frame(1)
+  timeline.act(:dip)
+  marks = timeline.marks()
+  expect marks.map(mark => mark.subject) == [:event(:dipped), :pin, :event(:dipped)]
+  expect marks.map(mark => mark.index) == [0, 1, 1] and Set.of(marks.map(mark => mark.id)).size == 3
 }

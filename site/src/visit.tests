@@ -64,3 +64,21 @@ pub fn is_drawn(tab: BrowserTab, x: F64, y: F64, z: F64 = 0.0) -> Bool {
   (left, top) = on_stage(tab, x, y, z: z)
   tab.color_at(stage, left, top) != TestColor { r: 7, g: 8, b: 13, a: 255 }
 }
+
+// A grid of the stage's pixels, and all the words and numbers that describe the bench.
+pub fn note(tab: BrowserTab) -> (List<TestColor>, List<Text>) {
+  point_at(tab, 0.0, 5.0)
+  wait(100ms)
+  expect tab.has_text(css(".reading"), " nm thick")
+  box = tab.bounding_box(stage)
+  colors = List.filled_by(
+    64,
+    i => tab.color_at(
+      stage,
+      box.width / 2.0 + 20.0 * F64(i % 8 - 4),
+      box.height / 2.0 + 20.0 * F64(i / 8 - 5),
+    ),
+  )
+  chart = [tab.attribute(css(".trail"), "d"), tab.attribute(css(".waist-chart circle"), "cy")]
+  (colors, tab.texts(css(".figures dd, .reading, .caption, .amount")) + chart.filter_map(it => it))
+}

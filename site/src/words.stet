@@ -1,9 +1,10 @@
 // What the page says about the bench.
-import ./bench { Bench, Event }
+import ./bench { Bench }
 import ./catenoid
 import ./film { Film }
 import ./hoops { Hoops }
 import ./sleeve { Sleeve }
+import ./timeline { Subject }
 
 // An open sleeve is on the brink from this share of its widest gap.
 const brink = 0.94
@@ -110,8 +111,9 @@ pub fn ago(time: Duration) -> Text {
   if hundredths < 6000 { seconds } else { "{hundredths / 6000} min {seconds}" }
 }
 
-// A word that fits on the event's mark, and its full name.
-pub fn names(event: Event) -> (Text, Text) {
+// A word that fits on a mark, and its full name.
+pub fn names(subject: Subject) -> (Text, Text) {
+  :event(event) = subject else return ("Pin", "Pin")
   match event {
     :dipped => ("Dip", "Dip")
     :rejoined => ("Join", "Joining")
