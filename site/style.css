@@ -96,6 +96,8 @@ h1 {
   font-variant-numeric: tabular-nums;
 }
 
+.past .pin-warning { margin: 0; padding-block: 0; font-size: 0.8rem }
+
 .rewind {
   display: flex;
   flex-wrap: wrap;

@@ -53,6 +53,11 @@ pub view Help() {
       " that frame and forgets what came after, and so does “Go on from here”. “Back to now” keeps"
       " it all."
     </p>
+    <p>
+      "“Pin this frame” keeps the frame that's shown, however old it gets. Press the blue “Pin” mark"
+      " to come back and try something else, as often as you like. There's one pin, so pinning another"
+      " frame moves it, and “Unpin” takes it out. Going on from an earlier frame forgets it too."
+    </p>
     <p>"The green trail on the waist chart is the sleeve's path over the last 3 seconds."</p>
     <shortcuts.Sheet commands={commands}/>
   </details>

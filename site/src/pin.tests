@@ -1,5 +1,5 @@
-import test_tabs { BrowserTab, css, open_blank_tab, role, wait }
-import ./visit { is_paused, mark, marks, note, open_bench, past, point_at, stage, states }
+import test_tabs { BrowserTab, css, open_blank_tab, wait }
+import ./visit { is_paused, mark, marks, note, open_bench, past, point_at, states }
 
 with test_tabs
 
@@ -156,4 +156,27 @@ test "the only frame that there is can be pinned, and k takes the pin out again"
   expect tab.attribute(css(".tick"), "style") == "left: 0%;"
   tab.press("k")
   expect is_paused(tab) and marks(tab).is_empty() and button(tab) == "Pin this frame"
+}
+
+test "going on from before the pin forgets it, after a warning, and from it or later doesn't" {
+  set_time_limit(120s)
+  (key, is_before) = each((",", true), ("", false), (".", false))
+  tab = open_bench(settling: 500ms)
+  tab.press("k")
+  wait(500ms)
+  tab.click(mark("Pin"))
+  if not key.is_empty() { tab.press(key) }
+  expect tab.is_visible("Trying something else here forgets the pin.") == is_before
+
+  tab.click(each("Go on from here", "Puff in"))
+  wait(500ms)
+  expect marks(tab) == if is_before { [] } else { ["Pin"] }
+}
+
+test "the tips explain the pin, and list its key" {
+  set_time_limit(120s)
+  tab = open_bench(settling: 0s)
+  tab.click("Tips and keys")
+  expect tab.has_text(css(".help"), "“Pin this frame” keeps the frame that's shown")
+  expect tab.has_text(css(".shortcuts"), "Pin or unpin this frame")
 }

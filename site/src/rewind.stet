@@ -10,7 +10,12 @@ live marks = lab.player.timeline.marks()
 
 pub view PastNotice() {
   if @ago is some(ago) {
-    <div class="past"><p><strong>"This is the past:"</strong>" {ago}"</p></div>
+    <div class="past">
+      <p><strong>"This is the past:"</strong>" {ago}"</p>
+      if lab.player.is_before_pin() {
+        <p class="pin-warning">"Trying something else here forgets the pin."</p>
+      }
+    </div>
   }
 }
 
