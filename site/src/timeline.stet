@@ -175,6 +175,17 @@ pub fn Timeline.drop_old(edit self) {
   start = min(@whole_before(first), kept)
   if last < kept { @drop_unpinned(last + 1, kept) }
   @drop_unpinned(0, start)
+
+  // This is where the recent frames and the snap's are now.
+  prove every index, entry in old @entries {
+    if index >= kept { identical(@entries[index - (old @last() - @last())], entry) }
+  }
+
+  prove every index, entry in old @entries {
+    if start <= index <= last and index < kept {
+      identical(@entries[index - start + (old self).pins_before(start)], entry)
+    }
+  }
 }
 
 // Drops the frames from `from` up to `to`, except for a pinned one, which then has to stand alone.
@@ -257,6 +268,14 @@ pub spec fn Timeline.events_between(self, from: Int, to: Int) -> [Event] {
   if 0 <= from < to <= @last() { @events_between(from, to - 1) + @events_at(to) } else { [] }
 }
 
+spec fn Timeline.events_before(self, end: Int) -> Int {
+  range_list(0, end).sum(index => @events_at(index).size)
+}
+
+spec fn Timeline.pins_before(self, end: Int) -> Int {
+  if @pin is some(pin) and pin.index < end { 1 } else { 0 }
+}
+
 pub fn Timeline.marks(self) -> List<Mark> {
   // Each mark leads to the pinned frame, or the last one before an event that's on the timeline.
   claim every mark in result {
@@ -269,11 +288,17 @@ pub fn Timeline.marks(self) -> List<Mark> {
   // The pin has one mark, and so does each event.
   spec pins = if @pin is none { 0 } else { 1 }
   claim result.count(mark => mark.subject == :pin) == pins
-  claim result.size == pins + range_list(0, @entries.size).sum(index => @events_at(index).size)
+  claim result.size == pins + @events_before(@entries.size)
 
   var found = List<Mark>()
   for index, entry in @entries {
+    invariant found.count(mark => mark.subject == :pin) == @pins_before(index)
+    invariant found.size == @pins_before(index) + @events_before(index)
+
     for order, event in @events_at(index) {
+      invariant found.count(mark => mark.subject == :pin) == @pins_before(index)
+      invariant found.size == @pins_before(index) + @events_before(index) + order
+
       found.push(Mark { id: (entry.number, order), subject: :event(event), index: index - 1 })
     }
 
