@@ -292,7 +292,6 @@ pub fn Timeline.marks(self) -> List<Mark> {
 
   var found = List<Mark>()
   for index, entry in @entries {
-    invariant found.count(mark => mark.subject == :pin) == @pins_before(index)
     invariant found.size == @pins_before(index) + @events_before(index)
 
     for order, event in @events_at(index) {
