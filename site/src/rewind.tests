@@ -294,13 +294,15 @@ test "a hoop that's held through a jump back is pulled on from where it was then
   expect tab.value("Gap") == "60" and past(tab) is none
 }
 
-test "with two skins, which take the most, the page stays under 100 MB and stops growing" {
+test "with two skins, which take the most, and a pin, the page stays under 100 MB and stops growing" {
   set_time_limit(400s)
   tab = open_bench(settling: 3s)
   tab.resize(320, 240)
   tab.set_frame_rate(10)
   tab.type("Gap", "72")
-  wait(20s)
+  wait(4s)
+  tab.press("k")
+  wait(16s)
   full = tab.memory()
   wait(20s)
   expect states(tab) == "capped capped" and 60_000_000 < full < 100_000_000
