@@ -76,21 +76,28 @@ The events are a dip, a snap, a burst, a pop, a piece draining away and the skin
 
 ### The timeline holds what was watched, and tells one story
 
-It holds every frame of the last 15 seconds, and the latest snap from 2 seconds before to 1 second after, however old that is. Paused or hidden time doesn't count, and a dip doesn't clear it. A frame is the bench, the chart's trail and how finely the film was painted, so the view, the finger, slow motion and the sound aren't rewound.
+It holds every frame of the last 15 seconds, and the latest snap from 2 seconds before to 1 second after, however old that is. It holds the pinned frame too. Paused or hidden time doesn't count, and a dip doesn't clear it. A frame is the bench, the chart's trail and how finely the film was painted, so the view, the finger, slow motion and the sound aren't rewound.
 
 - **Proved** (timeline.stet, player.stet):
   - A frame that's seen again is exactly as it was. Its bench keeps all that's proved above of any bench.
   - Sliding, stepping, jumping and playing the past change neither the present nor any other frame.
   - An action in the past is done to the frame that's shown, and ends the pause. "Go on from here" makes that frame the present as it is. Either way, no later frame is left, and nor are its events.
   - Dropping old frames keeps each one of the last 15 seconds and of the latest snap's stretch, and changes none.
-  - Each mark leads to the last frame before its event, and there are as many marks as events. There's a snap to replay exactly when one is on the timeline.
+  - Each event's mark leads to the last frame before it, and there are as many such marks as events. There's a snap to replay exactly when one is on the timeline.
   - Playing the past gives out just the events of the frames that it passes, in order.
 - **Only tested:** that each of the screen's frames is recorded with all of its events, that old frames do go, which time counts, the pace of playing, where a replay starts and pauses, whether "Back to now" is paused, the controls and keys, the break, the notice, and that the canvas paints an equal frame with equal pixels.
-- **Only tested:** that it takes under 100 MB. One frame in every 0.15 seconds is kept whole, and the rest are worked out again from those. With two skins, the whole page measured 83 MB.
+- **Only tested:** that it takes under 100 MB. One frame in every 0.15 seconds is kept whole, and the rest are worked out again from those. With two skins and a pin, the whole page measured 83 MB.
 
 ### There's at most one pin, and its mark leads to the very frame that was pinned
 
 Pinning and unpinning never change the film, which frame is shown or whether it's running, and make no sound. The pinned frame stays in its place in time until it's unpinned, another is pinned, or the film goes on from an earlier frame. An old frame that has lost its pin goes once the film is live again.
+
+- **By its type** (timeline.stet), there's at most one pin.
+- **Proved** (timeline.stet, player.stet):
+  - Pinning pins the frame that's shown, or takes the pin out if it's on that frame. It changes no frame, nor which is shown, nor whether the page is paused.
+  - The pin has exactly one mark, and going there shows exactly the frame that was pinned.
+  - Neither time nor looking back loses the pinned frame. An action or "Go on from here" loses it exactly when an earlier frame is shown.
+- **Only tested:** the button, the key and the mark on the page, the silence, the breaks beside the pin, the warning, and that an old frame goes once it has lost its pin.
 
 ### The trail is the sleeve's path over 3 seconds, and never joins two sleeves
 
@@ -99,7 +106,7 @@ Pinning and unpinning never change the film, which frame is shown or whether it'
 
 ### The film is easy to see
 
-- **Only tested:** a new skin's middle is a smooth patch, and the rail's numbers have a label. On a phone of 390 by 800, the film is as large as the width allows, and is on the screen together with the air buttons, the sliders and the timeline.
+- **Only tested:** a new skin's middle is a smooth patch, and the rail's numbers have a label. On a phone of 390 by 800, the film is as large as the width allows, and is on the screen together with the air buttons, the sliders, the timeline and its buttons.
 
 ## Choices that the brief left open
 
