@@ -29,15 +29,22 @@ With Node 22.15 or later:
 
 ## The rules that it keeps
 
-The proofs are about calls that return, and don't say that nothing panics. Indexes, and the limits on the gap and the hoops' sizes, are checked at run time wherever they aren't proved. A panic would stop the animation.
+Three gaps are shared by the proofs below:
+
+- **They say what a step does when it's taken.** It's only tested that each frame moves and drains the film, that each control takes the right step, and that the page draws the result.
+- **They don't say that nothing panics.** Indexes, and the limits on the gap and the hoops' sizes, are checked at run time wherever they aren't proved. A panic would stop the animation.
+- **Those on the finger and the speaker rest on Stet's model of a page,** which is experimental.
 
 ### The sleeve snaps when its computed waist closes, whatever the hoops' sizes
 
 A waist has closed when it's 2 mm across or less. A sleeve has swollen too far when it's over 160 mm across, or reaches over 9 mm outside the space between the hoops. The claims have their own copy of these numbers, in rules.stet, so a slip in the code's can't move them.
 
-- **Proved** (bench.stet): a step of the motion that closes the waist turns the sleeve into two skins and a bubble. A step that doesn't bursts it, leaving nothing, exactly when it holds trapped air and has swollen too far. Otherwise it stays, with its computed shape and its air. The event that the page is given says which happened. The bench never holds a sleeve whose waist has closed, and however thin the film is, none of the three pieces drains away in the frame that made it.
+- **Proved** (bench.stet): a step of the motion does one of three things to a sleeve, and a snap or a burst is reported as such.
+  - If the waist closes, the sleeve snaps into two skins and a bubble. However thin they are, none of them drains away in that frame.
+  - If not, and trapped air has swollen it too far, it bursts and leaves nothing.
+  - Otherwise it stays, with its computed shape. So no sleeve ever has a closed waist.
 - **Proved** (bubble.stet, bench.stet): the bubble starts at the waist, at most a fifth as wide as the smaller hoop, and its size at rest is always from 7 to 14 mm across.
-- **Only tested:** that the waist is computed well, that it stays a number, without which it could never close, and that each frame takes its steps. An open sleeve settles into a catenoid. For five pairs of sizes, it holds at 98% of the catenoid's widest gap and closes at 102%, though the simulation is never told that limit. Trapped air keeps its volume, even when the film lies against the lids, only too much of it swells a sleeve too far, and skins end up flat. The bubble wobbles, floats and is drawn at its size.
+- **Only tested:** that the waist is computed well, and that it stays a number, without which it could never close. An open sleeve settles into a catenoid. For five pairs of sizes, it holds at 98% of the catenoid's widest gap and closes at 102%, though the simulation is never told that limit. Trapped air keeps its volume, even when the film lies against the lids, only too much of it swells a sleeve too far, and skins end up flat. The bubble wobbles, floats and is drawn at its size.
 
 ### A sleeve that's eased to the "Snaps past" figure holds
 
@@ -52,11 +59,11 @@ For any sizes, a freshly dipped open sleeve that's eased to the figure at 1 mm a
   - A sleeve's two edges always lie on the hoops, and a skin always reaches from its wire to the axis.
   - Two skins join exactly when their hoops come together, with or without the bubble. Neither time nor motion puts film on a bare hoop.
   - A pop removes all of one piece and nothing else. A stir, a puff, a sip or a use of the lids removes nothing by itself. With the lids off, only a pop or draining leaves a hoop bare, though stretching a film thins it, and can finish off one that has nearly drained.
-  - A piece drains away exactly when it's at least 3 seconds old and its liquid has flowed down to an average of 45 nm or less, and takes no other with it. Working out that average, from only the liquid that's on the film, is only tested.
-  - A pop, a step of the motion or a flow of the liquid makes mist exactly when it takes away a piece that doesn't turn into other film. So the bubble leaves mist when the skins join, and the sleeve is then the only film.
+  - A piece drains away exactly when it's at least 3 seconds old and averages 45 nm thick or less, and takes no other with it. Counting its age and working out that average are only tested.
+  - A piece that pops, bursts or drains away leaves mist. So does the bubble when the skins join, and the sleeve is then the only film. A snap leaves none, and nor do the skins that join.
   - The latest event, which the caption reports, always fits the pieces that there are.
-- **Proved** (lab.stet, frame.stet, app.stet): only a dry finger pops the film, and only a wet one stirs it, though the past shows what either did then. This rests on Stet's experimental model of a page.
-- **Proved** (mesh.stet): the tiles that are painted and pointed at are a full set for each piece that there is, and none for any other.
+- **Proved** (lab.stet, frame.stet, app.stet): only a dry finger pops the film, and only a wet one stirs it, though the past shows what either did then.
+- **Proved** (mesh.stet): the film is painted and pointed at as small tiles. Each piece has a full set of them, and a piece that has gone has none.
 - **Only tested:** where those tiles land, and so that a finger finds the piece that's under it and the stage shows it. So are that a dry finger does pop and a wet one does stir, that a stir stays where it's made, that the keys do what a mouse does, the hoops' glide, how fast the liquid drains, the caption's words, the lids, the red marks, the glow on a hoop, and that mist lasts to be seen, shows where its piece was, and clears.
 
 ### Equal thickness at an equal viewing angle gives the same color
@@ -70,22 +77,23 @@ The rule is about each layer of film, and the proof stops at the picture, which 
 
 The events are a dip, a snap, a burst, a pop, a piece draining away and the skins joining. Turning the sound on makes a plip too, to show that it works. An event plips again each time that it's played through, and sliding, stepping and jumping are silent.
 
-- **Proved** (bench.stet): a dip adds one event to the bench's news. So does each pop, step of the motion or flow of the liquid that changes which pieces there are, and one that doesn't adds none. Taking the news gives all of it, once.
-- **Proved** (noises.stet, app.stet): the speaker is asked for one plip for each event that's passed on while the sound is on, and is never used while it's off. Events are passed on only by an action or a frame of the screen. This too rests on Stet's model of a page.
-- **Only tested:** that the page passes the news on after each frame and each action, that the button turns the sound on and off, and each plip's pitch. The tests listen at a fake speaker, so nothing checks the tone that the real one makes (speaker.stet).
+- **Proved** (bench.stet): the bench reports each of those events once. Moving, draining or a pop that changes none of the pieces reports nothing.
+- **Proved** (noises.stet, app.stet): with the sound on, each event that the page passes on asks the speaker for one plip. With it off, the speaker is never used. Sliding, stepping and jumping pass nothing on.
+- **Only tested:** that the page passes on every event that the bench reports, and no other, that the button turns the sound on and off, and each plip's pitch. The tests listen at a fake speaker, so nothing checks the tone that the real one makes (speaker.stet).
 
 ### The timeline holds what was watched, and tells one story
 
 It holds every frame of the last 15 seconds, and the latest snap from 2 seconds before to 1 second after, however old that is. It holds the pinned frame too. Paused or hidden time doesn't count, and a dip doesn't clear it. A frame is the bench, the chart's trail and how finely the film was painted, so the view, the finger, slow motion and the sound aren't rewound.
 
 - **Proved** (timeline.stet, player.stet):
-  - A frame that's seen again is exactly as it was. Its bench keeps all that's proved above of any bench.
+  - A frame that's seen again is exactly as it was, so what's proved above of the film holds in the past too.
   - Sliding, stepping, jumping and playing the past change neither the present nor any other frame.
-  - An action in the past is done to the frame that's shown, and ends the pause. "Go on from here" makes that frame the present as it is. Either way, no later frame is left, and nor are its events.
+  - An action in the past is done to the frame that's shown, and ends the pause. "Go on from here" makes that frame the present as it is. Either way, none of the later frames is left.
   - Dropping old frames keeps each one of the last 15 seconds and of the latest snap's stretch, and changes none.
-  - Each event's mark leads to the last frame before it, and there are as many such marks as events. There's a snap to replay exactly when one is on the timeline.
-  - Playing the past gives out just the events of the frames that it passes, in order.
-- **Only tested:** that each of the screen's frames is recorded with all of its events, that old frames do go, which time counts, the pace of playing, where a replay starts and pauses, whether "Back to now" is paused, the controls and keys, the break, the notice, and that the canvas paints an equal frame with equal pixels.
+  - An event's mark leads to the last frame before it, and there are as many such marks as there are events on the timeline. There's a snap to replay exactly when one is among them.
+  - Playing the past reports just the timeline's events in the frames that it passes, in order.
+- **Only tested:** that the timeline has every frame that was watched, and just the events that happened in them. The claims on marks and playing take its list of events on trust.
+- **Only tested:** that old frames do go, which time counts, the pace of playing, where a replay starts and pauses, whether "Back to now" is paused, the break, the notice, and that the same frame is painted with the same pixels.
 - **Only tested:** that it takes under 100 MB. One frame in every 0.15 seconds is kept whole, and the rest are worked out again from those. With two skins and a pin, the whole page measured 83 MB.
 
 ### There's at most one pin, and its mark leads to the very frame that was pinned
@@ -101,8 +109,8 @@ Pinning and unpinning never change the film, which frame is shown or whether it'
 
 ### The trail is the sleeve's path over 3 seconds, and never joins two sleeves
 
-- **Proved** (trail.stet): following the bench leaves no point that's over 3 seconds old, and a sleeve that's just been dipped or joined starts a new line.
-- **Only tested:** that the trail has all of those 3 seconds, and that the chart draws its points and lines.
+- **Proved** (trail.stet): updating the trail leaves no point that's over 3 seconds old, and starts a new line if it's told of a dip or a joining.
+- **Only tested:** that it's told of each one, that two sleeves' lines stay apart afterward, that it has all of those 3 seconds, and that the chart draws it.
 
 ### The film is easy to see
 
