@@ -13,6 +13,17 @@ pub fn open_bench(settling: Duration = 2s) -> BrowserTab {
   tab
 }
 
+// A touch screen of 390 by 800, unless it's given another size.
+pub fn open_phone(width: Int = 390, height: Int = 800) -> BrowserTab {
+  tab = open_blank_tab()
+  tab.add_touch_screen()
+  tab.resize(width, height)
+  tab.set_frame_rate(20)
+  tab.visit("/")
+  wait(3s)
+  tab
+}
+
 pub fn headline(tab: BrowserTab) -> Text { tab.texts(css(".caption strong")).join("") }
 pub fn states(tab: BrowserTab) -> Text { tab.texts(css(".state")).join(" ") }
 pub fn past(tab: BrowserTab) -> Text? { tab.texts(css(".past")).first() }
@@ -23,6 +34,8 @@ pub fn marks(tab: BrowserTab) -> List<Text> { tab.texts(css(".mark button")) }
 pub fn is_paused(tab: BrowserTab) -> Bool {
   tab.attribute(role(:button, "Pause"), "aria-pressed") == "true"
 }
+
+pub fn amounts(tab: BrowserTab) -> List<Text> { tab.texts(css(".amount")) }
 
 pub fn figure(tab: BrowserTab, label: Str) -> F64 {
   position = tab.texts(css(".figures dt")).find(label) else panic("there's no such figure")
