@@ -67,3 +67,57 @@ test "a tap on a slider's track moves the thumb there" {
   expect amounts(tab) == ["58 mm", "80 mm", "100 mm"] and not is_paused(tab)
   expect tab.value("Left hoop") == "80"
 }
+
+test "a tap that stops a coasting panel leaves the slider under it alone" {
+  set_time_limit(120s)
+  tab = open_phone()
+  tab.tap("Pause")
+  tab.finger_down("Left hoop", 40.0, 14.0)
+
+  // Nothing coasts in a test, so this stands in for the browser's stopping.
+  tab.fire_event(panel, "scrollend")
+  tab.finger_up()
+  expect amounts(tab)[1] == "100 mm" and tab.value("Left hoop") == "100" and is_paused(tab)
+}
+
+// All that the page says, and what each of its controls is set to.
+fn everything(tab: BrowserTab) -> (Text, List<Text>) {
+  (tab.screen(), ["Rewind", "Gap", "Left hoop", "Right hoop"].map(slider => tab.value(slider)))
+}
+
+// The points that a swipe goes through, from where it starts. A browser scrolls for any that sets
+// off at least as far up or down as sideways.
+const swipes: List<List<(F64, F64)>> = [
+  [(0.0, 60.0)],
+  [(48.0, 48.0)],
+  [(-6.0, 0.0), (-8.0, 60.0)],
+  [(0.0, 32.0), (60.0, 40.0)],
+]
+
+test "a swipe that scrolls the panel or the page changes nothing else, from any control" {
+  set_time_limit(400s)
+
+  // The panel scrolls in the first of these windows, and the whole page in the second.
+  (width, height, part) = each((390, 800, "aside"), (800, 390, "main"))
+  tab = open_phone(width: width, height: height)
+  go_back_from_pin(tab)
+  before = everything(tab)
+
+  // There's no room to swipe up from the header.
+  (area, touchable) = (css(part), css("{part} :is(input, button, label, #colors):not(header *)"))
+  for i in 0..tab.count(touchable) {
+    for swipe in swipes {
+      // This brings the control into view, with room to scroll on.
+      tab.scroll_by(area, 0.0, -2000.0)
+      tab.scroll_by(area, 0.0, max(tab.bounding_boxes(touchable)[i].y - 0.9 * F64(height), 0.0))
+      (box, corner) = (tab.bounding_boxes(touchable)[i], tab.bounding_box(area))
+      (x, y) = (box.x + 0.3 * box.width - corner.x, box.y + 8.0 - corner.y)
+      tab.finger_down(area, x, y)
+      expect everything(tab) == before
+      inward = if x < corner.width / 2.0 { 1.0 } else { -1.0 }
+      for (across, up) in swipe { tab.finger_move(area, x + inward * across, y - up) }
+      tab.finger_up()
+      expect tab.bounding_boxes(touchable)[i].y < box.y and everything(tab) == before
+    }
+  }
+}
