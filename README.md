@@ -107,6 +107,12 @@ Pinning and unpinning never change the film, which frame is shown or whether it'
   - Neither time nor looking back loses the pinned frame. An action or "Go on from here" loses it exactly when an earlier frame is shown.
 - **Only tested:** the button, the key and the mark on the page, the silence, the breaks beside the pin, the warning, and that an old frame goes once it has lost its pin.
 
+### Scrolling changes nothing else
+
+A finger works a slider once it sets off sideways, or when it lifts from a tap. A swipe that scrolls the panel or the page leaves every slider alone, "Rewind" included, and so does a tap that stops the scrolling.
+
+- **Only tested** (slider.tests), with swipes from every control below the header. Nothing coasts in a test, so the browser's stopping is faked.
+
 ### The trail is the sleeve's path over 3 seconds, and never joins two sleeves
 
 - **Proved** (trail.stet): updating the trail leaves no point that's over 3 seconds old, and starts a new line if it's told of a dip or a joining.
@@ -149,6 +155,6 @@ It's all in site/src.
 | Its picture | optics, camera, mesh, outline, picture, spray, and engine, which runs the heavy work as Wasm |
 | The canvas | stage, scene, hardware, stand, detail |
 | The page's state | lab, pace, hand, keys, noises, speaker |
-| Its views | app, panel, rewind, waist_chart, color_chart, words |
+| Its views | app, panel, rewind, slider, waist_chart, color_chart, words |
 
-The page uses Stet's look, icons, tooltips and shortcuts. It leaves out extra/gestures, which merges the pointers into one pan and zoom, because here each pointer holds a thing of its own. It leaves out toasts, because the caption describes a state that lasts. It leaves out extra/undo, which keeps each step whole and goes back one at a time, where the timeline has to fit 100 MB and jump about.
+The page uses Stet's look, icons, tooltips and shortcuts. It leaves out extra/gestures, which merges the pointers into one pan and zoom, because here each pointer holds a thing of its own. It leaves out widgets/range_slider, which has two thumbs. It leaves out toasts, because the caption describes a state that lasts. It leaves out extra/undo, which keeps each step whole and goes back one at a time, where the timeline has to fit 100 MB and jump about.

@@ -4,6 +4,7 @@ import ./color_chart { ColorChart }
 import ./hoops { Side, least_gap, least_radius, most_gap, most_radius }
 import ./keys { Help }
 import ./lab
+import ./slider { Slider }
 import ./waist_chart { WaistChart }
 import ./words { millimeters }
 
@@ -30,13 +31,12 @@ view HoopControls() {
     <div class="slider">
       <label for="gap">"Gap"</label>
       <span class="amount">{millimeters(@gap)}</span>
-      <input
+      <Slider
         id="gap"
-        type="range"
         min={least_gap}
         max={most_gap}
-        value={@gap}
-        on.input={lab.set_gap(value)}
+        position={@gap}
+        on.slide={lab.set_gap(value)}
       />
     </div>
     for side in Side.all { <SizeSlider side={side}/> }
@@ -51,13 +51,12 @@ view SizeSlider(side: Side) {
     <label for="size-{side.name}">"{side.label} hoop"</label>
     <span class="state state-{@state.name}">{@state.name}</span>
     <span class="amount">{millimeters(@diameter)}</span>
-    <input
+    <Slider
       id="size-{side.name}"
-      type="range"
       min={2.0 * least_radius}
       max={2.0 * most_radius}
-      value={@diameter}
-      on.input={lab.set_radius(side, value / 2.0)}
+      position={@diameter}
+      on.slide={lab.set_radius(side, value / 2.0)}
     />
   </div>
 }

@@ -1,6 +1,7 @@
 // The timeline's controls, and the notice that says when the stage shows the past.
 import icons { Icon }
 import ./lab
+import ./slider { Slider }
 import ./timeline { Mark }
 import ./words
 
@@ -28,14 +29,13 @@ pub view Rewind() {
       <StepButton label="Step back" frames={-1}/>
       <div class="track">
         <Marks/>
-        <input
+        <Slider
           id="rewind"
-          type="range"
           min="0"
           max={@last}
-          value={lab.player.index()}
+          position={F64(lab.player.index())}
           aria-valuetext={@ago else "Now"}
-          on.input={lab.go_to(value)}
+          on.slide={lab.go_to(value.to_int_clamped())}
         />
         <Ticks/>
       </div>
