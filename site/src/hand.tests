@@ -1,5 +1,8 @@
 import test_tabs { css, wait }
-import ./visit { headline, is_drawn, on_stage, open_bench, point_at, poke, stage, states }
+import ./visit {
+  amounts, headline, is_drawn, is_paused, marks, on_stage, open_bench, past, point_at, poke, stage,
+  states,
+}
 
 with test_tabs
 
@@ -115,4 +118,28 @@ test "on a phone, a touch just inside a wire lands on the film, and one just out
     wait(100ms)
     expect (tab.value("Gap") == "58") == (rings == 1) and tab.count(css(".ring")) == rings
   }
+}
+
+test "a click on a knob that slips a pixel down forgets nothing, and a pull then does" {
+  set_time_limit(120s)
+  tab = open_bench(settling: 0s)
+  tab.resize(1280, 800)
+  wait(6s)
+  tab.press("k")
+  wait(1s)
+  for _ in 0..60 { tab.press(",") }
+  (left, top) = on_stage(tab, 29.0, -81.0)
+  tab.point_at(stage, left, top)
+  tab.pointer_down()
+  tab.point_at(stage, left, top + 1.0)
+  tab.pointer_up()
+  wait(100ms)
+  expect past(tab) == "This is the past: 3.00 s ago Trying something else here forgets the pin."
+  expect is_paused(tab) and amounts(tab)[0] == "58 mm" and marks(tab) == ["Pin"]
+
+  tab.pointer_down()
+  tab.point_at(stage, left + 20.0, top + 1.0)
+  tab.pointer_up()
+  expect (tab.value("Gap").to_float() else 0.0).is_near(70.0, 1.0)
+  expect past(tab) is none and not is_paused(tab) and marks(tab).is_empty()
 }
