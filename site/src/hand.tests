@@ -1,4 +1,4 @@
-import test_tabs { css, wait }
+import test_tabs { BrowserTab, css, wait }
 import ./visit {
   amounts, headline, is_drawn, is_paused, marks, on_stage, open_bench, past, point_at, poke, stage,
   states,
@@ -142,4 +142,56 @@ test "a click on a knob that slips a pixel down forgets nothing, and a pull then
   tab.pointer_up()
   expect (tab.value("Gap").to_float() else 0.0).is_near(70.0, 1.0)
   expect past(tab) is none and not is_paused(tab) and marks(tab).is_empty()
+}
+
+// Holds the right hoop at a height, and moves a long way down and a hair across.
+fn fidget(tab: BrowserTab, gap: F64, height: F64, by_finger: Bool) {
+  (left, top) = on_stage(tab, gap / 2.0, height)
+  if by_finger {
+    tab.finger_down(stage, left, top)
+    tab.finger_move(stage, left + 0.25, top + 20.0)
+  } else {
+    tab.point_at(stage, left, top)
+    tab.pointer_down()
+    tab.point_at(stage, left + 0.25, top + 20.0)
+  }
+
+  expect tab.count(css(".on-hoop.holding")) == 1
+  if by_finger { tab.finger_up() } else { tab.pointer_up() }
+}
+
+test "holding a hoop without changing the gap does nothing, in the past or the present" {
+  set_time_limit(240s)
+  tab = open_bench()
+  tab.press("k")
+  tab.press(each("p", ","))
+  before = tab.screen()
+  for height in [-81.0, -65.0, 50.0] {
+    for by_finger in [false, true] { fidget(tab, 58.0, height, by_finger) }
+  }
+
+  for _ in 0..7 { tab.press_in(stage, "right") }
+  for _ in 0..15 { tab.press("down") }
+  tab.key_down("space")
+  tab.press("down")
+  expect tab.count(css(".on-hoop.holding")) == 1
+  tab.key_up("space")
+  expect tab.screen() == before and is_paused(tab) and marks(tab) == ["Pin"]
+}
+
+test "pulling a hoop against the end of the rail forgets nothing" {
+  set_time_limit(120s)
+  tab = open_bench()
+  tab.type("Gap", "160")
+  wait(2s)
+  tab.press("k")
+  tab.press(",")
+  before = tab.screen()
+  point_at(tab, 80.0, -81.0)
+  tab.pointer_down()
+  point_at(tab, 95.0, -81.0)
+  expect tab.screen() == before and tab.count(css(".on-hoop.holding")) == 1
+
+  point_at(tab, 75.0, -81.0)
+  expect tab.value("Gap") == "150" and past(tab) is none
 }
