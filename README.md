@@ -33,7 +33,7 @@ Three gaps are shared by the proofs below:
 
 - **They say what a step does when it's taken.** It's only tested that each frame moves and drains the film, that each control takes the right step, and that the page draws the result.
 - **They don't say that nothing panics.** Indexes, and the limits on the gap and the hoops' sizes, are checked at run time wherever they aren't proved. A panic would stop the animation.
-- **Those on the finger and the speaker rest on Stet's model of a page,** which is experimental.
+- **Those on the finger, holding a hoop and the speaker rest on Stet's model of a page,** which is experimental.
 
 ### The sleeve snaps when its computed waist closes, whatever the hoops' sizes
 
@@ -112,6 +112,13 @@ Pinning and unpinning never change the film, which frame is shown or whether it'
 A finger works a slider once it sets off sideways, or when it lifts from a tap. A swipe that scrolls the panel or the page leaves every slider alone, "Rewind" included, and so does a tap that stops the scrolling.
 
 - **Only tested** (slider.tests), with swipes from every control below the header. Nothing coasts in a test, so the browser's stopping is faked.
+
+### Holding a hoop does nothing until "Gap" changes
+
+Until then it forgets nothing and ends no pause, in the past or the present. The same goes for pulling against the end of the rail.
+
+- **Proved** (lab.stet): asking for the gap and the sizes that are already set never counts as doing something to the bench.
+- **Only tested:** that a hoop that's held still asks for just that, by its knob, post or wire, and with a mouse, a finger or the keys.
 
 ### The trail is the sleeve's path over 3 seconds, and never joins two sleeves
 

@@ -45,8 +45,8 @@ pub fn go_on() { @player.go_on() }
 pub fn toggle_pin() { @player.toggle_pin() }
 
 pub fn dip() { act(:dip) }
-pub fn set_gap(gap: F64) { act(:aim(@bench.wanted.with_gap(gap))) }
-pub fn set_radius(side: Side, radius: F64) { act(:aim(@bench.wanted.with_radius(side, radius))) }
+pub fn set_gap(gap: F64) { aim(@bench.wanted.with_gap(gap)) }
+pub fn set_radius(side: Side, radius: F64) { aim(@bench.wanted.with_radius(side, radius)) }
 pub fn set_lids(are_on: Bool) { act(:set_lids(are_on)) }
 pub fn pump(breath: Breath) { act(:pump(breath)) }
 
@@ -60,6 +60,10 @@ pub fn pop(piece: Piece, at: Place) {
   proved require hand.finger == :dry
 
   act(:pop(piece, at))
+}
+
+fn aim(wanted: Hoops) {
+  if wanted != @bench.wanted { act(:aim(wanted)) }
 }
 
 fn act(action: Action) {
