@@ -127,6 +127,9 @@ Until then it forgets nothing and ends no pause, in the past or the present. The
 
 ### The film is easy to see
 
+The notice about the past, with its warning about the pin, has a row of its own under the stage. So it hides no film or hoop, and nothing moves when it comes and goes.
+
+- **Only tested** (notice.tests), in 13 windows from 200 to 1920 pixels wide.
 - **Only tested:** a new skin's middle is a smooth patch, and the rail's numbers have a label. On a phone of 390 by 800, the film is as large as the width allows, and is on the screen together with the air buttons, the sliders, the timeline and its buttons.
 
 ## Choices that the brief left open

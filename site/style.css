@@ -26,7 +26,7 @@ main {
 .theater {
   container-type: inline-size;
   display: grid;
-  grid-template: auto minmax(0, 1fr) auto auto / minmax(0, 1fr);
+  grid-template: auto minmax(0, 1fr) auto auto auto / minmax(0, 1fr);
   background: var(--backdrop);
 }
 
@@ -49,7 +49,6 @@ h1 {
 .playback [aria-pressed="true"] { background: #3a3020; color: #ffd98a }
 
 #stage {
-  grid-area: 2 / 1;
   width: 100%;
   height: 100%;
   cursor: move;
@@ -65,8 +64,8 @@ h1 {
 
 /* Its height is fixed, so that the stage doesn't change size when the words do. */
 .caption {
-  height: 4rem;
-  padding: 0 1rem;
+  height: 3.5rem;
+  padding: 0.2rem 1rem 0;
   color: var(--quiet);
   text-align: center;
 }
@@ -79,24 +78,26 @@ h1 {
 
 /* The timeline */
 
-/* This lies over the stage, and lets the pointer through. */
-.past {
-  grid-area: 2 / 1;
-  margin-block: 0.25rem;
-  box-shadow: inset 0 0 0 2px var(--past);
-  pointer-events: none;
-}
+/* The film can reach the stage's edge, so the notice has a row of its own. That's there even when
+   it's empty, so that nothing moves. */
+.notice-row { height: 1.4rem }
 
-.past p {
-  width: fit-content;
-  padding: 0.15rem 0.6rem;
-  border-end-end-radius: 0.5rem;
+.past {
+  display: flex;
+  flex-wrap: wrap;
+  place-content: center;
+  column-gap: 0.75rem;
+  height: 100%;
   background: var(--past);
   color: var(--backdrop);
+  font-size: min(0.875rem, 4.2cqi);
   font-variant-numeric: tabular-nums;
+  line-height: 1.15;
+  text-align: center;
+  white-space: nowrap;
 }
 
-.past .pin-warning { margin: 0; padding-block: 0; font-size: 0.8rem }
+.past p { margin: 0 }
 
 .rewind {
   display: flex;
@@ -287,7 +288,7 @@ aside h2 {
     height: auto;
   }
 
-  .theater { grid-template-rows: auto min(100vw, 70svh) auto auto }
+  .theater { grid-template-rows: auto min(100vw, 70svh) auto auto auto }
   .caption { height: 5.25rem }
 
   aside {
@@ -309,6 +310,11 @@ aside h2 {
   .playback { justify-content: end }
 }
 
+@container (max-width: 38rem) {
+  .notice-row { height: 2.1rem }
+  .past p { width: 100% }
+}
+
 /* On a phone, the stage stays put and the panel scrolls under it. The stage is as low as it can be
    while its width still sets the film's size. */
 @media (max-width: 30rem) {
@@ -318,13 +324,15 @@ aside h2 {
     height: 100dvh;
   }
 
-  .theater { grid-template-rows: auto calc(80vw + 1.3rem) auto auto }
+  .theater { grid-template-rows: auto calc(80vw + 1.3rem) auto auto auto }
   .theater > header { row-gap: 0.15rem; padding-top: 0.15rem }
   .theater > header > button, .air button { height: 2.25rem; min-height: 0 }
   .segmented button { height: 1.875rem; min-height: 0 }
   .theater > header > button, .segmented button { padding-inline: 0.6rem }
   .theater > header button, .scrubber, .slider, .air * { font-size: 0.875rem }
-  .caption { height: 3.75rem; padding: 0 0.5rem; font-size: 0.8rem; line-height: 1.35 }
+  .notice-row { height: 2rem }
+  .past { font-size: min(0.8rem, 4.2cqi) }
+  .caption { height: 3.75rem; margin: 0; padding: 0.15rem 0.5rem 0; font-size: 0.8rem; line-height: 1.2 }
   .caption strong { font-size: 1.15rem }
   .rewind { padding: 0 0.5rem 0.35rem }
 
@@ -334,7 +342,7 @@ aside h2 {
 
   aside { display: block }
   aside section { gap: 0.15rem; padding: 0.3rem 1rem }
-  .figures { margin: 0 }
+  .figures { margin: 0; line-height: 1.15 }
   .figures dd { font-size: 1.2rem }
 
   .slider { display: grid; grid-template-columns: 4.6rem 3.4rem minmax(0, 1fr) 3.4rem; gap: 0.3rem }

@@ -10,14 +10,14 @@ live last = lab.player.timeline.last()
 live marks = lab.player.timeline.marks()
 
 pub view PastNotice() {
-  if @ago is some(ago) {
-    <div class="past">
-      <p><strong>"This is the past:"</strong>" {ago}"</p>
-      if lab.player.is_before_pin() {
-        <p class="pin-warning">"Trying something else here forgets the pin."</p>
-      }
-    </div>
-  }
+  <div class="notice-row">
+    if @ago is some(ago) {
+      <div class="past">
+        <p><strong>"This is the past:"</strong>" {ago}"</p>
+        if lab.player.is_before_pin() { <p>"Trying something else here forgets the pin."</p> }
+      </div>
+    }
+  </div>
 }
 
 pub view Rewind() {
