@@ -119,6 +119,41 @@ test "a puff adds a fifth, a sip takes it back, and opening the lids lets it go"
   expect figure(tab, "Air inside").is_near(328.0, 2.0)
 }
 
+test "between unequal hoops, a dome is called a bulge, and bursts at the eighth puff" {
+  set_time_limit(240s)
+  tab = open_bench(settling: 3s)
+  tab.type("Left hoop", "120")
+  tab.type("Right hoop", "40")
+  wait(2s)
+  tab.click("Dip again")
+  wait(3s)
+  expect tab.value("Gap") == "38"
+  for puffs in 1..=8 {
+    expect states(tab) == "joined joined"
+    tab.click("Puff in")
+    wait(2s)
+    if puffs == 2 {
+      expect figure(tab, "Air inside").is_near(189.0, 2.0) and figure(tab, "Waist") == 40.0
+      expect headline(tab) == "Glass lids trap the air."
+    } else if puffs == 5 {
+      expect figure(tab, "Air inside").is_near(326.0, 3.0)
+      expect headline(tab) == "The trapped air makes it bulge." and figure(tab, "Bulge") == 120.0
+    }
+  }
+
+  expect headline(tab) == "The trapped air burst the sleeve."
+}
+
+test "between equal hoops, one puff leaves a waist and two make a bulge" {
+  set_time_limit(120s)
+  tab = open_bench(settling: 3s)
+  for (label, width) in [("Waist", 89.0), ("Bulge", 103.0)] {
+    tab.click("Puff in")
+    wait(2s)
+    expect figure(tab, label).is_near(width, 1.0)
+  }
+}
+
 test "a pause freezes a collapse, and trapping the air then saves the sleeve" {
   set_time_limit(120s)
   tab = open_bench()

@@ -25,6 +25,19 @@ test "a sleeve that recoils when its lids come off never holds less than no air"
   }
 }
 
+test "when the lids come off a bulge, the caption and the figure both stop calling it one" {
+  var bench = Bench.dipped(Hoops {})
+  bench.move(2.0)
+  for _ in 0..3 { bench.pump(:puff) }
+  bench.move(2.0)
+  expect caption(bench).0 == "The trapped air makes it bulge."
+    and figures(bench)[0].label == "Bulge"
+
+  bench.set_lids(false)
+  expect caption(bench).0 == "Draw the hoops apart."
+  expect figures(bench)[0] == Figure { label: "Waist", value: "100 mm" }
+}
+
 test "skins that were snapped apart on touching hoops join once those part and meet, as it says" {
   var bench = Bench.dipped(Hoops {})
   bench.aim(Hoops { gap: 8.0 })
