@@ -82,6 +82,9 @@ pub data Figure { label: Text, value: Text = "–" }
 
 // Widths are given as diameters, like the hoops' sizes.
 pub fn figures(bench: Bench) -> List<Figure> {
+  // The first figure and the caption always agree on whether the sleeve bulges.
+  claim (result[0].label == "Bulge") == (caption(bench).0 == "The trapped air makes it bulge.")
+
   var width = Figure { label: "Waist" }
   var air = Figure { label: "Air inside" }
   if bench.film is :joined(sleeve) {

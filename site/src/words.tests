@@ -1,3 +1,5 @@
+type WholeRadius = Int where 20 <= it <= 60
+
 test "the caption warns of a sleeve that has drained to silver" {
   bench = Bench.dipped(Hoops {})
   var sleeve = Sleeve(bench.hoops)
@@ -22,6 +24,32 @@ test "a sleeve that recoils when its lids come off never holds less than no air"
   for _ in 0..40 {
     bench.move(0.01)
     expect bench.film.has(:sleeve) and not figures(bench)[1].value.starts_with("-")
+  }
+}
+
+test "between any hoops, a puffed sleeve bulges just when it's wider than both, or 5% fuller than a straight one" (
+  left: WholeRadius,
+  right: WholeRadius,
+) {
+  set_time_limit(120s)
+  var bench = Bench.dipped(Hoops { left: F64(left), right: F64(right) })
+  bench.move(0.5)
+
+  // The hoops are on the move throughout, and the air is still being pumped in.
+  bench.aim(bench.wanted.with_gap(0.8 * bench.wanted.gap))
+  for tenth in 0..24 {
+    if tenth % 3 == 0 { bench.pump(:puff) }
+    bench.move(0.1)
+    :joined(sleeve) = bench.film else return
+
+    // A new sleeve has straight sides.
+    is_fuller = sleeve.air_inside() > 1.05 * Sleeve(bench.hoops).shape.volume()
+    widest = sleeve.shape.nodes.map(node => 2.0 * node.radius).max() else panic("it has no nodes")
+    if is_fuller or widest > F64(2 * max(left, right) + 1) {
+      expect figures(bench)[0] == Figure { label: "Bulge", value: "{widest.to_fixed(0)} mm" }
+    } else {
+      expect figures(bench)[0].label == "Waist"
+    }
   }
 }
 
