@@ -120,6 +120,13 @@ Until then it forgets nothing and ends no pause, in the past or the present. The
 - **Proved** (lab.stet): asking for the gap and the sizes that are already set never counts as doing something to the bench.
 - **Only tested:** that a hoop that's held still asks for just that, by its knob, post or wire, and with a mouse, a finger or the keys.
 
+### The caption and the first figure agree on whether the sleeve bulges
+
+A sleeve with trapped air bulges when it's over 1 mm wider than the larger hoop, or holds over 5% more air than a straight-sided sleeve between the same wires. "Bulge" then gives its greatest width, counting its ends. An open sleeve is never said to bulge, even in the moment after its lids come off.
+
+- **Proved** (words.stet): the first figure is "Bulge" exactly when the caption says "The trapped air makes it bulge."
+- **Only tested:** which sleeves those are, on drawn sizes, the width that's given, and that the page shows both.
+
 ### The trail is the sleeve's path over 3 seconds, and never joins two sleeves
 
 - **Proved** (trail.stet): updating the trail leaves no point that's over 3 seconds old, and starts a new line if it's told of a dip or a joining.

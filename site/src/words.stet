@@ -1,4 +1,5 @@
 // What the page says about the bench.
+import math { pi }
 import ./bench { Bench }
 import ./catenoid
 import ./film { Film }
@@ -12,6 +13,9 @@ const brink = 0.94
 // Its own shiver can snap a sleeve up to 0.3 mm short of its widest gap, so the "Snaps past" figure
 // stops at least this many millimeters short.
 const room_to_shiver = 0.5
+
+// A sleeve bulges if it holds over this many times the air of one with straight sides.
+const bulging_fullness = 1.05
 
 // A film that's thinner than this on average is mostly silver and black.
 const silver_thickness = 150.0
@@ -74,8 +78,13 @@ fn way_back(film: Film, hoops: Hoops) -> Text {
   }
 }
 
+// Between unequal hoops, a sleeve can be a full dome and still no wider than the larger one.
 fn is_bulging(sleeve: Sleeve, hoops: Hoops) -> Bool {
-  sleeve.shape.widest_radius() > max(hoops.left, hoops.right) + 0.5
+  if sleeve.trapped is none { return false }
+  Hoops { gap, left, right } = hoops
+  straight_air = pi / 3.0 * gap * (left * left + left * right + right * right)
+  sleeve.shape.widest_radius() > max(left, right) + 0.5
+    or sleeve.air_inside() > bulging_fullness * straight_air
 }
 
 pub data Figure { label: Text, value: Text = "–" }
@@ -83,7 +92,9 @@ pub data Figure { label: Text, value: Text = "–" }
 // Widths are given as diameters, like the hoops' sizes.
 pub fn figures(bench: Bench) -> List<Figure> {
   // The first figure and the caption always agree on whether the sleeve bulges.
-  claim (result[0].label == "Bulge") == (caption(bench).0 == "The trapped air makes it bulge.")
+  claim if caption(bench) returns said {
+    (result[0].label == "Bulge") == (said.0 == "The trapped air makes it bulge.")
+  }
 
   var width = Figure { label: "Waist" }
   var air = Figure { label: "Air inside" }
