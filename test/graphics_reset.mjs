@@ -101,13 +101,23 @@ async function resetGraphics(inPage) {
 
 try {
   const inPage = await openPage();
-  await inPage(click, ".pinning");
   await inPage(click, "[aria-label=Pause]");
+  await inPage(click, ".pinning");
   const before = await inPage(pictures);
 
   await resetGraphics(inPage);
   assert((await inPage(pictures)).colors === before.colors, "the color chart isn't as it was");
   assert.deepEqual(await inPage(texts, ".playback [aria-pressed=true], .mark button"), ["Pause", "Pin"]);
+
+  // Every canvas that the page has comes back too.
+  for (const [id, picture] of Object.entries(before)) {
+    await until(`#${id} is as it was`, async () => (await inPage(pictures))[id] === picture);
+  }
+
+  // So does the chart after another reset, with the film running.
+  await inPage(click, "[aria-label=Pause]");
+  await resetGraphics(inPage);
+  assert((await inPage(pictures)).colors === before.colors, "the color chart isn't back on a running page");
 } finally {
   chromium.kill();
   await closed;
