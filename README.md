@@ -24,7 +24,7 @@ With Node 22.15 or later:
 
     stet run --watch    # serves it at http://127.0.0.1:8080
     stet prove          # proves the claims
-    stet test           # runs the tests, some of them in Chromium
+    stet test           # runs the tests, some of them in Chromium. Add --scripts for test/
     stet release        # writes the site to site/dist
 
 ## The rules that it keeps
@@ -138,6 +138,12 @@ The notice about the past, with its warning about the pin, has a row of its own 
 
 - **Only tested** (notice.tests), in 13 windows from 200 to 1920 pixels wide.
 - **Only tested:** a new skin's middle is a smooth patch, and the rail's numbers have a label. On a phone of 390 by 800, the film is as large as the width allows, and is on the screen together with the air buttons, the sliders, the timeline and its buttons.
+
+### The pictures outlast a reset of the browser's graphics
+
+The film and the color chart come back by themselves, whether the page is running or paused.
+
+- **Only tested** (test/graphics_reset.mjs), by crashing Chromium's GPU process.
 
 ## Choices that the brief left open
 

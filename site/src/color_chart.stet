@@ -21,7 +21,7 @@ pub view ColorChart() {
           height={height}
           role="img"
           aria-label="From thin to thick: black, silver, gold, purple, blue, then pinks and greens"
-          on.mount={paint(element)}
+          on.mount={keep_painted(element)}
         ></canvas>
         if @spot is some(spot) {
           <div
@@ -42,6 +42,12 @@ pub view ColorChart() {
       }
     </p>
   </section>
+}
+
+// A browser that resets its graphics gives the canvas back blank.
+fn keep_painted(canvas: HTMLCanvasElement) {
+  paint(canvas)
+  canvas.on_contextrestored(_ => paint(canvas))
 }
 
 fn paint(canvas: HTMLCanvasElement) {
