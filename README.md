@@ -4,10 +4,6 @@ Two brass hoops are joined by a sleeve of soap film. Draw them apart, and its wa
 
 It's a web page that draws on a 2D canvas, written in Stet. Stet's pages are experimental, and this one has only been tried in Chromium.
 
-## An open question for the owner
-
-**Should the pin outlive going on from an earlier frame?** The pin's ticket says that it stays "whatever I go on to do". But going on from a frame forgets all that came after it, and the timeline must tell one story, in which nothing that was forgotten is shown or marked again. A later pinned frame would be from a story that no longer happened, with no place in this one's time. So in just that case the older rule wins, and the pin goes with its frame. The page warns of it while an earlier frame is shown. Going on from the pinned frame, or from any later one, keeps the pin.
-
 ## Using it
 
 - **Drag a hoop** by its wire or its knob, or use the sliders, which also set the hoops' sizes. Past the red marks, an open sleeve collapses.
@@ -98,7 +94,7 @@ It holds every frame of the last 15 seconds, and the latest snap from 2 seconds 
 
 ### There's at most one pin, and its mark leads to the very frame that was pinned
 
-Pinning and unpinning never change the film, which frame is shown or whether it's running, and make no sound. The pinned frame stays in its place in time until it's unpinned, another is pinned, or the film goes on from an earlier frame. An old frame that has lost its pin goes once the film is live again.
+Pinning and unpinning never change the film, which frame is shown or whether it's running, and make no sound. The pinned frame stays in its place in time until it's unpinned, another is pinned, or the film goes on from an earlier frame, which the page warns of while one is shown. An old frame that has lost its pin goes once the film is live again.
 
 - **By its type** (timeline.stet), there's at most one pin.
 - **Proved** (timeline.stet, player.stet):
@@ -118,7 +114,7 @@ A finger works a slider once it sets off sideways, or when it lifts from a tap. 
 Until then it forgets nothing and ends no pause, in the past or the present. The same goes for pulling against the end of the rail.
 
 - **Proved** (lab.stet): asking for the gap and the sizes that are already set never counts as doing something to the bench.
-- **Only tested:** that a hoop that's held still asks for just that, by its knob, post or wire, and with a mouse, a finger or the keys.
+- **Only tested:** that a hoop that's held still asks for just that, by its knob, post or wire, and with a mouse, a finger or the keys. So is that a real pull acts.
 
 ### The caption and the first figure agree on whether the sleeve bulges
 

@@ -71,7 +71,7 @@ fn act(action: Action) {
   proved require if action is :stir(_, _, _) { hand.finger == :wet }
   proved require if action is :pop(_, _) { hand.finger == :dry }
 
-  // An action ends a pause and forgets the later frames, so leaving the hoops as they are isn't one.
+  // An action ends a pause and forgets the later frames, so an aim has to be a new one.
   proved require if action is :aim(wanted) { wanted != @bench.wanted }
 
   noises.follow_events(@player.act(action))
