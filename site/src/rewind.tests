@@ -286,11 +286,11 @@ test "a hoop that's held through a jump back is pulled on from where it was then
   before = slider(tab)
   point_at(tab, 29.0, -81.0)
   tab.pointer_down()
-  point_at(tab, 15.0, -81.0)
+  point_at(tab, 14.75, -81.0)
   wait(200ms)
   expect tab.value("Gap") == "30"
   while slider(tab) != before { tab.press(",") }
-  point_at(tab, 16.0, -81.0)
+  point_at(tab, 15.75, -81.0)
   expect tab.value("Gap") == "60" and past(tab) is none
 }
 
