@@ -1,5 +1,5 @@
 import test_tabs { becomes_true, css, open_blank_tab, wait }
-import ./visit { figure, headline, is_drawn, mark, on_stage, open_bench, stage, states }
+import ./visit { caption, figure, headline, is_drawn, mark, on_stage, open_bench, stage, states }
 
 with test_tabs
 
@@ -102,6 +102,19 @@ test "trapped air keeps its volume, bulges when it's squeezed, and at last burst
   wait(1s)
   expect headline(tab) == "The trapped air burst the sleeve." and states(tab) == "bare bare"
   expect not tab.is_checked("Trap the air")
+}
+
+test "with the air trapped, no gap is given for the snap until the lids come off" {
+  set_time_limit(120s)
+  tab = open_bench(settling: 3s)
+  tab.click("Trap the air")
+  wait(1s)
+  expect tab.texts(css(".figures div")).has("Snaps past –")
+  expect caption(tab)
+    == "Glass lids trap the air. Push the hoops together, or puff, to make it bulge."
+
+  tab.click("Trap the air")
+  expect tab.texts(css(".figures div")).has("Snaps past 65 mm")
 }
 
 test "a puff adds a fifth, a sip takes it back, and opening the lids lets it go" {

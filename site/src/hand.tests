@@ -1,7 +1,7 @@
 import test_tabs { BrowserTab, css, wait }
 import ./visit {
-  amounts, headline, is_drawn, is_paused, marks, on_stage, open_bench, past, point_at, poke, stage,
-  states,
+  amounts, headline, is_drawn, is_paused, marks, on_stage, open_bench, open_phone, past, point_at,
+  poke, stage, states,
 }
 
 with test_tabs
@@ -118,6 +118,20 @@ test "on a phone, a touch just inside a wire lands on the film, and one just out
     wait(100ms)
     expect (tab.value("Gap") == "58") == (rings == 1) and tab.count(css(".ring")) == rings
   }
+}
+
+test "on a phone, a dry finger that slides from the backdrop onto the past's film only measures it" {
+  set_time_limit(120s)
+  tab = open_phone()
+  for button in ["Pin this frame", "Dry finger", "Step back"] { tab.tap(button) }
+  tab.finger_down(stage, 195.0, 20.0)
+  tab.finger_move(stage, 195.0, 150.0)
+  wait(100ms)
+  tab.finger_up()
+  wait(100ms)
+  expect tab.has_text(css(".reading"), " nm thick, seen at ") and tab.has_text(css(".reading"), "°")
+  expect past(tab) == "This is the past: 0.05 s ago Trying something else here forgets the pin."
+  expect states(tab) == "joined joined" and is_paused(tab) and marks(tab) == ["Pin"]
 }
 
 test "a click on a knob that slips a pixel down forgets nothing, and a pull then does" {

@@ -1,5 +1,5 @@
 import test_tabs { BrowserTab, css, open_blank_tab, wait }
-import ./visit { is_paused, mark, marks, note, open_bench, past, point_at, states }
+import ./visit { caption, is_paused, mark, marks, note, open_bench, past, point_at, states }
 
 with test_tabs
 
@@ -171,6 +171,23 @@ test "going on from before the pin forgets it, after a warning, and from it or l
   tab.click(each("Go on from here", "Puff in"))
   wait(500ms)
   expect marks(tab) == if is_before { [] } else { ["Pin"] }
+}
+
+test "the key that touches the film forgets nothing in a past that has no film" {
+  set_time_limit(120s)
+  tab = open_bench(settling: 3s)
+  tab.click("Dry finger")
+  tab.press("t")
+  wait(2s)
+  tab.press("k")
+  wait(1s)
+  for _ in 0..40 { tab.press(",") }
+  expect caption(tab) == "Pop goes the sleeve. Dip the hoops for a fresh sleeve."
+
+  tab.press("t")
+  wait(100ms)
+  expect past(tab) == "This is the past: 2.00 s ago Trying something else here forgets the pin."
+  expect is_paused(tab) and marks(tab) == ["Pop", "Pin"]
 }
 
 test "the tips explain the pin, and list its key" {

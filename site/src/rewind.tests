@@ -1,7 +1,7 @@
 import test_tabs { BrowserTab, TestColor, becomes_true, css, role, wait }
 import ./visit {
-  headline, is_drawn, is_paused, mark, marks, note, on_stage, open_bench, past, point_at, poke,
-  stage, states, trail_lines,
+  caption, headline, is_drawn, is_paused, is_pressed, mark, marks, note, on_stage, open_bench, past,
+  point_at, poke, stage, states, trail_lines,
 }
 
 with test_tabs
@@ -207,6 +207,49 @@ test "a snap of a minute ago is beyond a break, and replays for 3 seconds" {
 
   tab.click("Back to now")
   expect states(tab) == "joined joined" and tab.value("Gap") == "58" and not is_paused(tab)
+}
+
+test "pausing a replay ends it, so going on plays through to the live film" {
+  set_time_limit(120s)
+  tab = open_bench(settling: 3s)
+  tab.type("Gap", "72")
+  wait(6s)
+  tab.click("Replay the snap")
+  wait(1s)
+  tab.press("p")
+  expect is_paused(tab) and caption(tab) == "Too far! No open sleeve can span this gap."
+
+  tab.press("p")
+  wait(3s)
+  expect past(tab) is not none and not is_paused(tab)
+  wait(4s)
+  expect past(tab) is none and not is_paused(tab) and states(tab) == "capped capped"
+}
+
+test "slow motion and the finger aren't rewound, and the past then plays at a quarter of its pace" {
+  set_time_limit(120s)
+  tab = open_bench(settling: 3s)
+  wait(2s)
+  tab.click("Slow motion")
+  tab.click("Dry finger")
+  for _ in 0..80 { tab.press(",") }
+  expect past(tab) == "This is the past: 4.00 s ago"
+  expect is_pressed(tab, "Slow motion") and is_pressed(tab, "Dry finger")
+
+  tab.press("p")
+  wait(4s)
+  expect past(tab) == "This is the past: 3.00 s ago"
+}
+
+test "a joining's mark has a short word, and a full name for a screen reader" {
+  set_time_limit(120s)
+  tab = open_bench(settling: 3s)
+  tab.type("Gap", "72")
+  wait(4s)
+  tab.type("Gap", "8")
+  wait(3s)
+  expect caption(tab) == "The skins have joined up. Draw the hoops apart again."
+  expect marks(tab)[1] == "Join" and tab.name_of(mark("Join")) == "Joining"
 }
 
 test "before a burst the lids are on, and looking round and measuring forget nothing" {

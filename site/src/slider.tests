@@ -59,6 +59,19 @@ test "a finger that drags a thumb sideways works the slider before it lifts" {
   expect amounts(tab)[0] == "58 mm"
 }
 
+test "a finger that drags the thumb of Rewind pauses there before it lifts, and the frame stays" {
+  set_time_limit(120s)
+  tab = open_phone()
+  wait(2s)
+  tab.finger_down("Rewind", thumb(tab, "Rewind"), 14.0)
+  tab.finger_move("Rewind", tab.bounding_box("Rewind").width / 2.0, 14.0)
+  expect is_paused(tab) and past(tab) == "This is the past: 2.50 s ago"
+
+  tab.finger_up()
+  wait(500ms)
+  expect is_paused(tab) and past(tab) == "This is the past: 2.50 s ago"
+}
+
 test "a tap on a slider's track moves the thumb there" {
   set_time_limit(120s)
   tab = open_phone()

@@ -24,6 +24,7 @@ pub fn open_phone(width: Int = 390, height: Int = 800) -> BrowserTab {
   tab
 }
 
+pub fn caption(tab: BrowserTab) -> Text { tab.texts(css(".caption")).join("") }
 pub fn headline(tab: BrowserTab) -> Text { tab.texts(css(".caption strong")).join("") }
 pub fn states(tab: BrowserTab) -> Text { tab.texts(css(".state")).join(" ") }
 pub fn past(tab: BrowserTab) -> Text? { tab.texts(css(".past")).first() }
@@ -31,9 +32,13 @@ pub fn past(tab: BrowserTab) -> Text? { tab.texts(css(".past")).first() }
 pub fn mark(word: Str) -> Text { css(".mark button", text: word) }
 pub fn marks(tab: BrowserTab) -> List<Text> { tab.texts(css(".mark button")) }
 
-pub fn is_paused(tab: BrowserTab) -> Bool {
-  tab.attribute(role(:button, "Pause"), "aria-pressed") == "true"
+pub fn is_pressed(tab: BrowserTab, button: Str) -> Bool {
+  state = tab.attribute(role(:button, button), "aria-pressed")
+  expect state == "true" or state == "false"
+  state == "true"
 }
+
+pub fn is_paused(tab: BrowserTab) -> Bool { is_pressed(tab, "Pause") }
 
 pub fn amounts(tab: BrowserTab) -> List<Text> { tab.texts(css(".amount")) }
 
