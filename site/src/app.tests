@@ -1,5 +1,8 @@
-import test_tabs { becomes_true, css, open_blank_tab, wait }
-import ./visit { caption, figure, headline, is_drawn, mark, on_stage, open_bench, stage, states }
+import test_tabs { becomes_true, css, wait }
+import ./visit {
+  amounts, caption, figure, headline, is_drawn, is_paused, mark, on_stage, open_bench, phone, stage,
+  states,
+}
 
 with test_tabs
 
@@ -8,7 +11,7 @@ test "the page opens on a catenoid, and gives its true figures" {
   tab = open_bench()
   wait(1s)
   expect headline(tab) == "Draw the hoops apart." and states(tab) == "joined joined"
-  expect tab.texts(css(".amount")) == ["58 mm", "100 mm", "100 mm"]
+  expect amounts(tab) == ["58 mm", "100 mm", "100 mm"]
 
   // 38.6 × cosh(29 / 38.6) is 50, and that catenoid holds 328 mL.
   expect figure(tab, "Waist").is_near(77.2, 1.0) and figure(tab, "Air inside").is_near(328.0, 2.0)
@@ -82,7 +85,7 @@ test "shrinking a hoop snaps the sleeve, and a dip gives one that fits" {
   tab.click("Dip again")
   wait(2s)
   expect states(tab) == "joined joined"
-  expect tab.texts(css(".amount")) == ["35 mm", "100 mm", "40 mm"] and tab.value("Gap") == "35"
+  expect amounts(tab) == ["35 mm", "100 mm", "40 mm"] and tab.value("Gap") == "35"
 }
 
 test "trapped air keeps its volume, bulges when it's squeezed, and at last bursts" {
@@ -179,7 +182,7 @@ test "a pause freezes a collapse, and trapping the air then saves the sleeve" {
 
   tab.click("Trap the air")
   wait(2s)
-  expect tab.attribute("Pause", "aria-pressed") == "false" and states(tab) == "joined joined"
+  expect not is_paused(tab) and states(tab) == "joined joined"
 }
 
 test "whatever is done to the bench ends a pause" {
@@ -190,7 +193,7 @@ test "whatever is done to the bench ends a pause" {
     "Wet finger", "Dry finger",
   ] {
     tab.click("Pause")
-    expect tab.attribute("Pause", "aria-pressed") == "true"
+    expect is_paused(tab)
     match control {
       "Gap" | "Left hoop" | "Right hoop" => tab.type(control, "50")
       "Wet finger" | "Dry finger" => {
@@ -200,7 +203,7 @@ test "whatever is done to the bench ends a pause" {
       else => tab.click(control)
     }
 
-    expect tab.attribute("Pause", "aria-pressed") == "false"
+    expect not is_paused(tab)
   }
 }
 
@@ -217,19 +220,14 @@ test "slow motion draws a collapse out" {
 
 test "with reduced motion, the page opens paused on a finished sleeve" {
   set_time_limit(120s)
-  tab = open_blank_tab()
-  tab.set_reduced_motion(true)
-  tab.visit("/")
-  wait(200ms)
-  expect tab.attribute("Pause", "aria-pressed") == "true"
+  tab = open_bench(settling: 200ms, has_reduced_motion: true)
+  expect is_paused(tab)
   expect figure(tab, "Waist").is_near(77.2, 2.0) and is_drawn(tab, -20.0, 0.0)
 }
 
 test "the page fits a phone" {
   set_time_limit(120s)
-  tab = open_bench(settling: 0s)
-  tab.resize(360, 740)
-  wait(1s)
+  tab = open_bench(settling: 1s, window: (360, 740))
   expect not tab.overflows_horizontally(css("html"))
   expect not tab.bounding_box("Dry finger").overlaps(tab.bounding_box("Dip again"))
   expect is_drawn(tab, 0.0, 34.0) and not is_drawn(tab, 0.0, 44.0)
@@ -245,12 +243,7 @@ test "no run of clicks and keys breaks the page" {
 
 test "on a phone, the film is as large as the width allows, and in view with every control" {
   set_time_limit(120s)
-  tab = open_blank_tab()
-  if each(false, true) { tab.add_touch_screen() }
-  tab.resize(390, 800)
-  tab.set_frame_rate(20)
-  tab.visit("/")
-  wait(1s)
+  tab = open_bench(settling: 1s, window: phone, has_touch_screen: each(false, true))
   tab.click("Dip again")
   wait(1s)
   box = tab.bounding_box(stage)

@@ -1,7 +1,7 @@
 import test_tabs { BrowserTab, css, wait }
 import ./visit {
-  amounts, headline, is_drawn, is_paused, marks, on_stage, open_bench, open_phone, past, point_at,
-  poke, stage, states,
+  amounts, headline, is_drawn, is_paused, marks, on_stage, open_bench, open_phone, past, phone,
+  point_at, poke, stage, states,
 }
 
 with test_tabs
@@ -106,9 +106,7 @@ test "a dry finger pops one skin at a time, and can still hold a hoop or miss" {
 
 test "on a phone, a touch just inside a wire lands on the film, and one just outside takes the hoop" {
   set_time_limit(120s)
-  tab = open_bench(settling: 0s)
-  tab.resize(390, 800)
-  wait(1500ms)
+  tab = open_bench(settling: 1500ms, window: phone)
   for (z, rings) in [(-38.0, 1), (-66.0, 0)] {
     (left, top) = on_stage(tab, 29.0, 0.0, z: z)
     tab.finger_down(stage, left, top)
@@ -136,9 +134,7 @@ test "on a phone, a dry finger that slides from the backdrop onto the past's fil
 
 test "a click on a knob that slips a pixel down forgets nothing, and a pull then does" {
   set_time_limit(120s)
-  tab = open_bench(settling: 0s)
-  tab.resize(1280, 800)
-  wait(6s)
+  tab = open_bench(settling: 6s, window: (1280, 800))
   tab.press("k")
   wait(1s)
   for _ in 0..60 { tab.press(",") }

@@ -1,5 +1,5 @@
 import test_tabs { BrowserTab, TestColor, css, wait }
-import ./visit { headline, on_stage, open_bench, stage, states }
+import ./visit { headline, is_paused, is_pressed, on_stage, open_bench, stage, states }
 
 with test_tabs
 
@@ -8,7 +8,7 @@ test "the keyboard alone can stir, snap, pop each piece and dip again, with the 
   tab = open_bench()
   tab.press_in("Sound", "enter")
   tab.press("t")
-  expect states(tab) == "joined joined" and tab.attribute("Sound", "aria-pressed") == "true"
+  expect states(tab) == "joined joined" and is_pressed(tab, "Sound")
 
   tab.press_in("Gap", "end")
   wait(1500ms)
@@ -25,9 +25,9 @@ test "the keyboard alone can stir, snap, pop each piece and dip again, with the 
   expect states(tab) == "joined joined"
 
   tab.press("p")
-  expect tab.attribute("Pause", "aria-pressed") == "true"
+  expect is_paused(tab)
   tab.press("s")
-  expect tab.attribute("Slow motion", "aria-pressed") == "true"
+  expect is_pressed(tab, "Slow motion")
 }
 
 test "the keyboard alone can measure the right skin, and pop it while the left one stays" {

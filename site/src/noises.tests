@@ -26,8 +26,7 @@ fn heard() -> List<(F64, F64)> {
 // Turning the sound on makes a tiny pop, to show that it works. Nobody looks at the stage here, and
 // a small one is quick to paint.
 fn open_with_sound() -> BrowserTab {
-  tab = open_bench(settling: 0s)
-  tab.resize(320, 240)
+  tab = open_bench(settling: 0s, window: (320, 240))
   tab.click(sound)
   tab
 }

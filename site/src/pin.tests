@@ -1,18 +1,11 @@
-import test_tabs { BrowserTab, css, open_blank_tab, wait }
-import ./visit { caption, is_paused, mark, marks, note, open_bench, past, point_at, states }
+import test_tabs { BrowserTab, css, wait }
+import ./visit {
+  breaks, caption, is_paused, mark, marks, note, open_bench, past, phone, point_at, states,
+}
 
 with test_tabs
 
 fn button(tab: BrowserTab) -> Text { tab.texts(css(".pinning")).join("") }
-fn breaks(tab: BrowserTab) -> Int { tab.count(css(".break")) }
-
-// A small stage and few frames keep the long waits quick.
-fn open_small() -> BrowserTab {
-  tab = open_bench(settling: 3s)
-  tab.resize(390, 800)
-  tab.set_frame_rate(10)
-  tab
-}
 
 // The marks and the breaks, from left to right as they're drawn.
 fn layout(tab: BrowserTab) -> List<Text> {
@@ -47,7 +40,7 @@ test "a pinned swirl is seen again exactly as it was, 40 seconds later" {
 
 test "one thing after another can be tried from the pin" {
   set_time_limit(400s)
-  tab = open_small()
+  tab = open_bench(settling: 3s, window: phone, frame_rate: 10)
   tab.type("Gap", "62")
   wait(3s)
   tab.press("k")
@@ -69,7 +62,7 @@ test "one thing after another can be tried from the pin" {
 
 test "playing from an old pin jumps to the old snap, and then on to the live film" {
   set_time_limit(400s)
-  tab = open_small()
+  tab = open_bench(settling: 3s, window: phone, frame_rate: 10)
   tab.press("k")
   wait(10s)
   tab.type("Gap", "72")
@@ -112,7 +105,7 @@ test "a pin on a sleeve's last frame outlasts its snap" {
 
 test "pinning another frame moves the pin, and an old frame goes after it's unpinned" {
   set_time_limit(400s)
-  tab = open_small()
+  tab = open_bench(settling: 3s, window: phone, frame_rate: 10)
   tab.press("k")
   tab.type("Gap", "40")
   wait(5s)
@@ -135,7 +128,7 @@ test "pinning another frame moves the pin, and an old frame goes after it's unpi
 
 test "a pin between an old snap and the last 15 seconds has a break on each side" {
   set_time_limit(400s)
-  tab = open_small()
+  tab = open_bench(settling: 3s, window: phone, frame_rate: 10)
   tab.type("Gap", "90")
   wait(5s)
   tab.press("k")
@@ -147,10 +140,7 @@ test "a pin between an old snap and the last 15 seconds has a break on each side
 
 test "the only frame that there is can be pinned, and k takes the pin out again" {
   set_time_limit(120s)
-  tab = open_blank_tab()
-  tab.set_reduced_motion(true)
-  tab.visit("/")
-  wait(200ms)
+  tab = open_bench(settling: 200ms, has_reduced_motion: true)
   tab.press("k")
   expect is_paused(tab) and marks(tab) == ["Pin"] and tab.value("Rewind") == "0"
   expect tab.attribute(css(".tick"), "style") == "left: 0%;"

@@ -1,7 +1,7 @@
 import test_tabs { BrowserTab, TestColor, becomes_true, css, role, wait }
 import ./visit {
-  caption, headline, is_drawn, is_paused, is_pressed, mark, marks, note, on_stage, open_bench, past,
-  point_at, poke, stage, states, trail_lines,
+  amounts, breaks, caption, headline, is_drawn, is_paused, is_pressed, mark, marks, note, on_stage,
+  open_bench, past, point_at, poke, stage, states, trail_lines,
 }
 
 with test_tabs
@@ -111,8 +111,7 @@ test "whatever is done to the bench in the past makes that frame the present, an
     expect slider(tab) == if control == "Go on from here" { "25" } else { "26" }
   }
 
-  expect states(tab) == "joined joined"
-    and tab.texts(css(".amount")) == ["58 mm", "100 mm", "100 mm"]
+  expect states(tab) == "joined joined" and amounts(tab) == ["58 mm", "100 mm", "100 mm"]
 }
 
 test "the snap's mark leads to the last frame of the sleeve, and one step crosses the snap" {
@@ -191,7 +190,7 @@ test "a snap of a minute ago is beyond a break, and replays for 3 seconds" {
   tab.set_frame_rate(10)
   tab.type("Gap", "72")
   wait(10s)
-  expect tab.count(css(".break")) == 0
+  expect breaks(tab) == 0
   wait(30s)
   tab.click("Dip again")
   expect marks(tab) == ["Snap", "Dip"]

@@ -131,9 +131,7 @@ fn ink_in_row(tab: BrowserTab, middle: F64, y: F64) -> Int {
 
 test "the rail's numbers have a label under them, or beside them if the stage is low" {
   set_time_limit(120s)
-  tab = open_bench(settling: 0s)
-  tab.resize(1000, 700)
-  wait(200ms)
+  tab = open_bench(settling: 200ms, window: (1000, 700))
   (middle, rail) = on_stage(tab, 0.0, -81.0)
   expect ink_in_row(tab, middle, rail + 40.0) > 15
 

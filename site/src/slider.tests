@@ -112,7 +112,7 @@ test "a swipe that scrolls the panel or the page changes nothing else, from any 
 
   // The panel scrolls in the first of these windows, and the whole page in the second.
   (width, height, part) = each((390, 800, "aside"), (800, 390, "main"))
-  tab = open_phone(width: width, height: height)
+  tab = open_phone(window: (width, height))
   go_back_from_pin(tab)
   before = everything(tab)
 

@@ -3,25 +3,31 @@ import test_tabs { BrowserTab, TestColor, css, open_blank_tab, role, wait }
 
 pub const stage = css("#stage")
 
-// A small window and few frames keep the tests quick. By the end, the hoops have opened to 58 mm.
-pub fn open_bench(settling: Duration = 2s) -> BrowserTab {
+// A window's width and height.
+pub const phone = (390, 800)
+
+// A small window and few frames keep a test quick. Below 20 frames a second, the film falls behind
+// the clock. After the usual settling, the hoops have opened to 58 mm.
+pub fn open_bench(
+  settling: Duration = 2s,
+  window: (Int, Int) = (1000, 666),
+  frame_rate: Int = 20,
+  has_touch_screen: Bool = false,
+  has_reduced_motion: Bool = false,
+) -> BrowserTab {
   tab = open_blank_tab()
-  tab.resize(1000, 666)
-  tab.set_frame_rate(20)
+  if has_touch_screen { tab.add_touch_screen() }
+  if has_reduced_motion { tab.set_reduced_motion(true) }
+  (width, height) = window
+  tab.resize(width, height)
+  tab.set_frame_rate(frame_rate)
   tab.visit("/")
   wait(settling)
   tab
 }
 
-// A touch screen of 390 by 800, unless it's given another size.
-pub fn open_phone(width: Int = 390, height: Int = 800) -> BrowserTab {
-  tab = open_blank_tab()
-  tab.add_touch_screen()
-  tab.resize(width, height)
-  tab.set_frame_rate(20)
-  tab.visit("/")
-  wait(3s)
-  tab
+pub fn open_phone(window: (Int, Int) = phone) -> BrowserTab {
+  open_bench(settling: 3s, window: window, has_touch_screen: true)
 }
 
 pub fn caption(tab: BrowserTab) -> Text { tab.texts(css(".caption")).join("") }
@@ -31,6 +37,7 @@ pub fn past(tab: BrowserTab) -> Text? { tab.texts(css(".past")).first() }
 
 pub fn mark(word: Str) -> Text { css(".mark button", text: word) }
 pub fn marks(tab: BrowserTab) -> List<Text> { tab.texts(css(".mark button")) }
+pub fn breaks(tab: BrowserTab) -> Int { tab.count(css(".break")) }
 
 pub fn is_pressed(tab: BrowserTab, button: Str) -> Bool {
   state = tab.attribute(role(:button, button), "aria-pressed")
