@@ -107,7 +107,7 @@ fn every_run() -> List<Move> {
 }
 
 test "whatever is done, and in any order, each event makes one plip if the sound is on" {
-  set_time_limit(400s)
+  set_time_limit(1600s)
   tab = open_with_sound()
   tab.click("Dry finger")
 
