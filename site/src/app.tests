@@ -1,7 +1,7 @@
 import test_tabs { becomes_true, css, wait }
 import ./visit {
-  amounts, caption, figure, headline, is_drawn, is_paused, mark, on_stage, open_bench, phone, stage,
-  states,
+  amounts, caption, figure, has_red_mark, headline, is_drawn, is_paused, mark, open_bench, phone,
+  stage, states,
 }
 
 with test_tabs
@@ -19,11 +19,7 @@ test "the page opens on a catenoid, and gives its true figures" {
   expect is_drawn(tab, 0.0, 36.0) and not is_drawn(tab, 0.0, 41.0)
 
   // A red mark stands on the rail at half the limit, on each side.
-  for x in [-33.14, 33.14] {
-    (left, top) = on_stage(tab, x, -81.0)
-    mark = tab.color_at(stage, left, top - 18.0)
-    expect (mark.r, mark.g, mark.b) == (255, 107, 94)
-  }
+  expect has_red_mark(tab, -33.14) and has_red_mark(tab, 33.14)
 }
 
 test "the waist holds at 65 mm, and at 68 it snaps into two skins" {

@@ -3,7 +3,8 @@ import ./visit { on_stage, open_bench, stage }
 
 with test_tabs
 
-fn difference(a: TestColor, b: TestColor) -> Int {
+// The greatest of the differences in red, green and blue, since each is allowed its own error.
+fn worst_channel(a: TestColor, b: TestColor) -> Int {
   max((a.r - b.r).abs(), max((a.g - b.g).abs(), (a.b - b.b).abs()))
 }
 
@@ -32,7 +33,7 @@ test "on either skin, the film, the reading and the chart's ring all agree on th
     expected = color_for(thickness, degrees)
 
     // The reading is rounded, and on the stage the backdrop adds up to 13 to a channel.
-    expect difference(tab.color_at(stage, left.floor() + 0.5, top.floor() + 0.5), expected) <= 20
+    expect worst_channel(tab.color_at(stage, left.floor() + 0.5, top.floor() + 0.5), expected) <= 20
     (ring, chart) = (tab.bounding_box(css(".ring")), tab.bounding_box(css("#colors")))
     (across, down) = (ring.x + ring.width / 2.0 - chart.x, ring.y + ring.height / 2.0 - chart.y)
 
@@ -40,6 +41,6 @@ test "on either skin, the film, the reading and the chart's ring all agree on th
     (ring_thickness, ring_degrees) = (1600.0 * across / chart.width, 90.0 * down / chart.height)
     expect ring_thickness.is_near(thickness, 0.7) and ring_degrees.is_near(degrees, 0.55)
     ringed = tab.color_at(css("#colors"), across, down)
-    expect difference(ringed, color_for(ring_thickness, ring_degrees)) <= 10
+    expect worst_channel(ringed, color_for(ring_thickness, ring_degrees)) <= 10
   }
 }

@@ -1,7 +1,8 @@
 import test_tabs { BrowserTab, css, wait }
 import ./visit {
-  amounts, headline, is_drawn, is_paused, marks, on_stage, open_bench, open_phone, past, phone,
-  point_at, poke, stage, states,
+  amounts, color_of, drag, grab, headline, is_drawn, is_paused, marks, on_stage, open_bench,
+  open_phone, past, phone, point_at, poke, stage, states, step_back, stir_sleeve, total_difference,
+  turn_view,
 }
 
 with test_tabs
@@ -9,10 +10,7 @@ with test_tabs
 test "dragging a hoop's wire draws the hoops apart, until the sleeve snaps" {
   set_time_limit(120s)
   tab = open_bench()
-  point_at(tab, 29.0, 50.0)
-  tab.pointer_down()
-  point_at(tab, 45.0, 50.0)
-  tab.pointer_up()
+  drag(tab, [on_stage(tab, 29.0, 50.0), on_stage(tab, 45.0, 50.0)])
   point_at(tab, 70.0, 50.0)
   wait(1500ms)
   expect tab.value("Gap") == "90" and states(tab) == "capped capped"
@@ -21,8 +19,7 @@ test "dragging a hoop's wire draws the hoops apart, until the sleeve snaps" {
 test "a knob that's pushed past the middle stops there, and comes back with the pointer" {
   set_time_limit(120s)
   tab = open_bench()
-  point_at(tab, -29.0, -81.0)
-  tab.pointer_down()
+  grab(tab, -29.0, -81.0)
   for x in -28..=10 by 2 { point_at(tab, F64(x), -81.0) }
   expect tab.value("Gap") == "8"
   for x in -10..=20 by 2 { point_at(tab, F64(-x), -81.0) }
@@ -47,8 +44,7 @@ test "two fingers each keep their own hoop, and an interrupted touch lets go" {
   wait(1s)
 
   // If a finger still counted as holding on, this pull would be shared with it.
-  point_at(tab, 20.0, -65.0)
-  tab.pointer_down()
+  grab(tab, 20.0, -65.0)
   point_at(tab, 26.0, -65.0)
   expect tab.value("Gap") == "52"
 }
@@ -57,10 +53,7 @@ test "dragging the backdrop turns the view, and leaves the hoops alone" {
   set_time_limit(120s)
   tab = open_bench()
   expect is_drawn(tab, 40.0, 0.0)
-  tab.point_at(stage, 10.0, 50.0)
-  tab.pointer_down()
-  tab.point_at(stage, 100.0, 50.0)
-  tab.pointer_up()
+  turn_view(tab)
   wait(100ms)
   expect not is_drawn(tab, 40.0, 0.0) and tab.value("Gap") == "58"
 }
@@ -68,14 +61,9 @@ test "dragging the backdrop turns the view, and leaves the hoops alone" {
 test "a wet finger changes the colors and pops nothing, and a dry one pops the sleeve" {
   set_time_limit(120s)
   (stirred, untouched) = (open_bench(settling: 0s), open_bench())
-  (left, top) = on_stage(stirred, 0.0, 10.0)
-  point_at(stirred, 0.0, -15.0)
-  stirred.pointer_down()
-  point_at(stirred, 0.0, 15.0)
-  stirred.pointer_up()
+  stir_sleeve(stirred)
   wait(300ms)
-  (seen, usual) = (stirred.color_at(stage, left, top), untouched.color_at(stage, left, top))
-  expect (seen.r - usual.r).abs() + (seen.g - usual.g).abs() + (seen.b - usual.b).abs() > 40
+  expect total_difference(color_of(stirred, 0.0, 10.0), color_of(untouched, 0.0, 10.0)) > 40
   expect states(stirred) == "joined joined"
 
   stirred.click("Dry finger")
@@ -137,19 +125,14 @@ test "a click on a knob that slips a pixel down forgets nothing, and a pull then
   tab = open_bench(settling: 6s, window: (1280, 800))
   tab.press("k")
   wait(1s)
-  for _ in 0..60 { tab.press(",") }
+  step_back(tab, 60)
   (left, top) = on_stage(tab, 29.0, -81.0)
-  tab.point_at(stage, left, top)
-  tab.pointer_down()
-  tab.point_at(stage, left, top + 1.0)
-  tab.pointer_up()
+  drag(tab, [(left, top), (left, top + 1.0)])
   wait(100ms)
   expect past(tab) == "This is the past: 3.00 s ago Trying something else here forgets the pin."
   expect is_paused(tab) and amounts(tab)[0] == "58 mm" and marks(tab) == ["Pin"]
 
-  tab.pointer_down()
-  tab.point_at(stage, left + 20.0, top + 1.0)
-  tab.pointer_up()
+  drag(tab, [(left, top + 1.0), (left + 20.0, top + 1.0)])
   expect (tab.value("Gap").to_float() else 0.0).is_near(70.0, 1.0)
   expect past(tab) is none and not is_paused(tab) and marks(tab).is_empty()
 }
@@ -197,8 +180,7 @@ test "pulling a hoop against the end of the rail forgets nothing" {
   tab.press("k")
   tab.press(",")
   before = tab.screen()
-  point_at(tab, 80.0, -81.0)
-  tab.pointer_down()
+  grab(tab, 80.0, -81.0)
   point_at(tab, 95.0, -81.0)
   expect tab.screen() == before and tab.count(css(".on-hoop.holding")) == 1
 

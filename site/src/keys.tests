@@ -1,5 +1,7 @@
 import test_tabs { BrowserTab, TestColor, css, wait }
-import ./visit { headline, is_paused, is_pressed, on_stage, open_bench, stage, states }
+import ./visit {
+  color_of, drag, headline, is_paused, is_pressed, open_bench, stage, states, total_difference,
+}
 
 with test_tabs
 
@@ -82,10 +84,7 @@ test "a drag by the keys does just what the mouse's does, on the film, a hoop or
     (width, height) = (box.width.round(), box.height.round())
     step = 4.0 * min(width / 230.0, height / 184.0)
     (x, y) = (width / 2.0 + step * F64(across), height / 2.0 + step * F64(down))
-    tab.point_at(stage, x, y)
-    tab.pointer_down()
-    for i in 1..=3 { tab.point_at(stage, x - step * F64(i), y) }
-    tab.pointer_up()
+    drag(tab, List.filled_by(4, i => (x - step * F64(i), y)))
     tab.hover("Pause")
   })
 
@@ -105,7 +104,8 @@ test "a drag by the keys does just what the mouse's does, on the film, a hoop or
     tab.press("tab")
   })
 
-  expect difference(by_keys, by_mouse) < 5 and difference(by_keys, colors_after(_ => {})) > 40
+  expect greatest_difference(by_keys, by_mouse) < 5
+    and greatest_difference(by_keys, colors_after(_ => {})) > 40
 }
 
 // The colors along a line across the stage. Tabs that are open together draw their frames at
@@ -114,21 +114,13 @@ fn colors_after(steps: fn(BrowserTab)) -> List<TestColor> {
   tab = open_bench(settling: 1s)
   steps(tab)
   wait(500ms)
-  colors = List.filled_by(12, i => {
-    (left, top) = on_stage(tab, F64(8 * i - 44), -9.0)
-    tab.color_at(stage, left, top)
-  })
-
+  colors = List.filled_by(12, i => color_of(tab, F64(8 * i - 44), -9.0))
   tab.close()
   colors
 }
 
-fn difference(ones: [TestColor], others: [TestColor]) -> Int {
+fn greatest_difference(ones: [TestColor], others: [TestColor]) -> Int {
   var most = 0
-  for i, one in ones {
-    other = others[i]
-    most = max(most, (one.r - other.r).abs() + (one.g - other.g).abs() + (one.b - other.b).abs())
-  }
-
+  for i, one in ones { most = max(most, total_difference(one, others[i])) }
   most
 }

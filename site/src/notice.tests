@@ -1,5 +1,5 @@
 import test_tabs { BoundingBox, BrowserTab, TestColor, css, wait }
-import ./visit { open_phone, past, stage, states }
+import ./visit { open_phone, past, stage, states, step_back }
 
 with test_tabs
 
@@ -28,7 +28,7 @@ test "on a phone, the warning about the pin leaves the bubble in view, and the s
   wait(14s)
   live_box = tab.bounding_box(stage)
   tab.tap("Pin this frame")
-  for _ in 0..40 { tab.press(",") }
+  step_back(tab, 40)
   wait(100ms)
   expect past(tab) == "This is the past: 2.00 s ago {warning}" and states(tab) == "capped capped"
   expect hidden_points(tab) == 0 and tab.bounding_box(stage) == live_box

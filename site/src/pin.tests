@@ -1,6 +1,7 @@
 import test_tabs { BrowserTab, css, wait }
 import ./visit {
-  breaks, caption, is_paused, mark, marks, note, open_bench, past, phone, point_at, states,
+  breaks, caption, is_paused, mark, marks, measure_appearance, open_bench, past, phone, states,
+  step_back, stir_sleeve,
 }
 
 with test_tabs
@@ -17,25 +18,22 @@ fn layout(tab: BrowserTab) -> List<Text> {
 test "a pinned swirl is seen again exactly as it was, 40 seconds later" {
   set_time_limit(400s)
   tab = open_bench(settling: 3s)
-  point_at(tab, 0.0, -15.0)
-  tab.pointer_down()
-  point_at(tab, 0.0, 15.0)
-  tab.pointer_up()
+  stir_sleeve(tab)
   wait(1s)
   tab.press("p")
-  noted = note(tab)
+  pinned = measure_appearance(tab)
   tab.click("Pin this frame")
-  expect is_paused(tab) and button(tab) == "Unpin" and note(tab) == noted
+  expect is_paused(tab) and button(tab) == "Unpin" and measure_appearance(tab) == pinned
 
   tab.press("p")
   tab.set_frame_rate(10)
   wait(40s)
   expect layout(tab) == ["Pin", "break"] and button(tab) == "Pin this frame"
-  expect note(tab) != noted and tab.name_of(mark("Pin")) == "Pin"
+  expect measure_appearance(tab) != pinned and tab.name_of(mark("Pin")) == "Pin"
 
   tab.click(mark("Pin"))
   expect past(tab) == "This is the past: 40.10 s ago" and is_paused(tab)
-  expect note(tab) == noted and button(tab) == "Unpin"
+  expect measure_appearance(tab) == pinned and button(tab) == "Unpin"
 }
 
 test "one thing after another can be tried from the pin" {
@@ -171,7 +169,7 @@ test "the key that touches the film forgets nothing in a past that has no film" 
   wait(2s)
   tab.press("k")
   wait(1s)
-  for _ in 0..40 { tab.press(",") }
+  step_back(tab, 40)
   expect caption(tab) == "Pop goes the sleeve. Dip the hoops for a fresh sleeve."
 
   tab.press("t")

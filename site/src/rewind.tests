@@ -1,7 +1,8 @@
 import test_tabs { BrowserTab, TestColor, becomes_true, css, role, wait }
 import ./visit {
-  amounts, breaks, caption, headline, is_drawn, is_paused, is_pressed, mark, marks, note, on_stage,
-  open_bench, past, point_at, poke, stage, states, trail_lines,
+  amounts, breaks, caption, color_of, drag, grab, headline, is_drawn, is_paused, is_pressed, mark,
+  marks, measure_appearance, on_stage, open_bench, past, point_at, poke, states, step_back,
+  stir_sleeve, trail_lines, turn_view,
 }
 
 with test_tabs
@@ -12,28 +13,25 @@ fn is_at_right_end(tab: BrowserTab) -> Bool { tab.attribute("Rewind", "max") == 
 test "a stirred frame is seen again exactly as it was, and the present waits for minutes" {
   set_time_limit(240s)
   tab = open_bench(settling: 3s)
-  point_at(tab, 0.0, -15.0)
-  tab.pointer_down()
-  point_at(tab, 0.0, 15.0)
-  tab.pointer_up()
+  stir_sleeve(tab)
   wait(1s)
   tab.press("p")
-  (first, index) = (note(tab), slider(tab))
+  (first, index) = (measure_appearance(tab), slider(tab))
   tab.press("p")
   wait(5s)
   tab.press("p")
-  second = note(tab)
+  second = measure_appearance(tab)
   expect second != first and past(tab) is none and is_at_right_end(tab)
 
   tab.type("Rewind", index)
-  expect note(tab) == first and past(tab) == "This is the past: 5.00 s ago"
+  expect measure_appearance(tab) == first and past(tab) == "This is the past: 5.00 s ago"
 
   tab.set_frame_rate(1)
   wait(3m)
   tab.set_frame_rate(20)
   wait(1s)
   tab.click("Back to now")
-  expect is_paused(tab) and past(tab) is none and note(tab) == second
+  expect is_paused(tab) and past(tab) is none and measure_appearance(tab) == second
 }
 
 test "the buttons and keys step by one frame and stop at the ends, and the page comes back running" {
@@ -94,16 +92,8 @@ test "whatever is done to the bench in the past makes that frame the present, an
     match control {
       "Gap" | "Left hoop" | "Right hoop" => tab.type(control, "50")
       "t" | "d" => tab.press(control)
-      "knob" | "film" => {
-        point_at(
-          tab,
-          if control == "knob" { 29.0 } else { 0.0 },
-          if control == "knob" { -81.0 } else { 0.0 },
-        )
-        tab.pointer_down()
-        if control == "knob" { point_at(tab, 26.0, -81.0) }
-        tab.pointer_up()
-      }
+      "knob" => drag(tab, [on_stage(tab, 29.0, -81.0), on_stage(tab, 26.0, -81.0)])
+      "film" => poke(tab, 0.0, 0.0)
       else => tab.click(control)
     }
 
@@ -138,10 +128,7 @@ test "the snap's mark leads to the last frame of the sleeve, and one step crosse
 }
 
 fn mist(tab: BrowserTab) -> List<TestColor> {
-  List.filled_by(40, i => {
-    (left, top) = on_stage(tab, 0.0, F64(2 * i - 40))
-    tab.color_at(stage, left, top)
-  })
+  List.filled_by(40, i => color_of(tab, 0.0, F64(2 * i - 40)))
 }
 
 test "a pop plays again with the same mist, and going on from before it undoes it" {
@@ -231,7 +218,7 @@ test "slow motion and the finger aren't rewound, and the past then plays at a qu
   wait(2s)
   tab.click("Slow motion")
   tab.click("Dry finger")
-  for _ in 0..80 { tab.press(",") }
+  step_back(tab, 80)
   expect past(tab) == "This is the past: 4.00 s ago"
   expect is_pressed(tab, "Slow motion") and is_pressed(tab, "Dry finger")
 
@@ -264,10 +251,7 @@ test "before a burst the lids are on, and looking round and measuring forget not
   expect tab.is_checked("Trap the air") and tab.texts(css(".figures dt"))[0] == "Bulge"
   expect is_drawn(tab, -86.0, -81.0)
 
-  tab.point_at(stage, 10.0, 50.0)
-  tab.pointer_down()
-  tab.point_at(stage, 100.0, 50.0)
-  tab.pointer_up()
+  turn_view(tab)
   point_at(tab, 0.0, 0.0)
   wait(100ms)
   expect not is_drawn(tab, -86.0, -81.0) and tab.has_text(css(".reading"), " nm thick")
@@ -326,8 +310,7 @@ test "a hoop that's held through a jump back is pulled on from where it was then
   set_time_limit(120s)
   tab = open_bench()
   before = slider(tab)
-  point_at(tab, 29.0, -81.0)
-  tab.pointer_down()
+  grab(tab, 29.0, -81.0)
   point_at(tab, 14.75, -81.0)
   wait(200ms)
   expect tab.value("Gap") == "30"

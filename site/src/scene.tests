@@ -1,12 +1,9 @@
-import test_tabs { BrowserTab, TestColor, becomes_true, wait }
-import ./visit { headline, is_drawn, on_stage, open_bench, point_at, poke, stage, states }
+import test_tabs { BrowserTab, becomes_true, wait }
+import ./visit {
+  color_of, has_red_mark, headline, is_drawn, on_stage, open_bench, point_at, poke, stage, states,
+}
 
 with test_tabs
-
-fn color_of(tab: BrowserTab, x: F64, y: F64, z: F64 = 0.0) -> TestColor {
-  (left, top) = on_stage(tab, x, y, z: z)
-  tab.color_at(stage, left, top)
-}
 
 fn light_at(tab: BrowserTab, x: F64, y: F64, z: F64 = 0.0) -> Int {
   color = color_of(tab, x, y, z: z)
@@ -35,13 +32,11 @@ test "a glass lid shows across each hoop for just as long as air is trapped" {
   expect color_of(tab, 0.0, 30.0) == waist
 
   // The red marks don't apply to a sealed sleeve.
-  (left, top) = on_stage(tab, 33.14, -81.0)
-  red = TestColor { r: 255, g: 107, b: 94, a: 255 }
-  expect tab.color_at(stage, left, top - 18.0) != red
+  expect not has_red_mark(tab, 33.14)
 
   click_and_freeze(tab, "Trap the air")
   expect on_lids.map(((x, y, z)) => light_at(tab, x, y, z: z)) == bare
-  expect tab.color_at(stage, left, top - 18.0) == red
+  expect has_red_mark(tab, 33.14)
 
   tab.click("Puff in")
   tab.click("Dry finger")

@@ -94,7 +94,7 @@ test "a tap that stops a coasting panel leaves the slider under it alone" {
 }
 
 // All that the page says, and what each of its controls is set to.
-fn everything(tab: BrowserTab) -> (Text, List<Text>) {
+fn words_and_settings(tab: BrowserTab) -> (Text, List<Text>) {
   (tab.screen(), ["Rewind", "Gap", "Left hoop", "Right hoop"].map(slider => tab.value(slider)))
 }
 
@@ -114,7 +114,7 @@ test "a swipe that scrolls the panel or the page changes nothing else, from any 
   (width, height, part) = each((390, 800, "aside"), (800, 390, "main"))
   tab = open_phone(window: (width, height))
   go_back_from_pin(tab)
-  before = everything(tab)
+  before = words_and_settings(tab)
 
   // There's no room to swipe up from the header.
   (area, touchable) = (css(part), css("{part} :is(input, button, label, #colors):not(header *)"))
@@ -126,11 +126,11 @@ test "a swipe that scrolls the panel or the page changes nothing else, from any 
       (box, corner) = (tab.bounding_boxes(touchable)[i], tab.bounding_box(area))
       (x, y) = (box.x + 0.3 * box.width - corner.x, box.y + 8.0 - corner.y)
       tab.finger_down(area, x, y)
-      expect everything(tab) == before
+      expect words_and_settings(tab) == before
       inward = if x < corner.width / 2.0 { 1.0 } else { -1.0 }
       for (across, up) in swipe { tab.finger_move(area, x + inward * across, y - up) }
       tab.finger_up()
-      expect tab.bounding_boxes(touchable)[i].y < box.y and everything(tab) == before
+      expect tab.bounding_boxes(touchable)[i].y < box.y and words_and_settings(tab) == before
     }
   }
 }

@@ -2,6 +2,7 @@
 import test_tabs { BrowserTab, TestColor, css, open_blank_tab, role, wait }
 
 pub const stage = css("#stage")
+const backdrop = TestColor { r: 7, g: 8, b: 13, a: 255 }
 
 // A window's width and height.
 pub const phone = (390, 800)
@@ -79,31 +80,76 @@ pub fn point_at(tab: BrowserTab, x: F64, y: F64, z: F64 = 0.0) {
   tab.point_at(stage, left, top)
 }
 
-pub fn poke(tab: BrowserTab, x: F64, y: F64) {
+// Presses the mouse's button on a place on the bench, and keeps it down.
+pub fn grab(tab: BrowserTab, x: F64, y: F64) {
   point_at(tab, x, y)
   tab.pointer_down()
+}
+
+pub fn poke(tab: BrowserTab, x: F64, y: F64) {
+  grab(tab, x, y)
   tab.pointer_up()
 }
 
-pub fn is_drawn(tab: BrowserTab, x: F64, y: F64, z: F64 = 0.0) -> Bool {
-  (left, top) = on_stage(tab, x, y, z: z)
-  tab.color_at(stage, left, top) != TestColor { r: 7, g: 8, b: 13, a: 255 }
+// Drags the mouse through these pixels of the stage.
+pub fn drag(tab: BrowserTab, path: [(F64, F64)]) {
+  for i, (left, top) in path {
+    tab.point_at(stage, left, top)
+    if i == 0 { tab.pointer_down() }
+  }
+
+  tab.pointer_up()
 }
 
-// A grid of the stage's pixels, and all the words and numbers that describe the bench.
-pub fn note(tab: BrowserTab) -> (List<TestColor>, List<Text>) {
+pub fn stir_sleeve(tab: BrowserTab) {
+  drag(tab, [on_stage(tab, 0.0, -15.0), on_stage(tab, 0.0, 15.0)])
+}
+
+pub fn turn_view(tab: BrowserTab) { drag(tab, [(10.0, 50.0), (100.0, 50.0)]) }
+
+pub fn step_back(tab: BrowserTab, frames: Int) {
+  for _ in 0..frames { tab.press(",") }
+}
+
+// The stage's color at a place on the bench.
+pub fn color_of(tab: BrowserTab, x: F64, y: F64, z: F64 = 0.0) -> TestColor {
+  (left, top) = on_stage(tab, x, y, z: z)
+  tab.color_at(stage, left, top)
+}
+
+pub fn is_drawn(tab: BrowserTab, x: F64, y: F64, z: F64 = 0.0) -> Bool {
+  color_of(tab, x, y, z: z) != backdrop
+}
+
+// Whether a red mark stands on the rail, this far along it.
+pub fn has_red_mark(tab: BrowserTab, x: F64) -> Bool {
+  (left, top) = on_stage(tab, x, -81.0)
+  tab.color_at(stage, left, top - 18.0) == TestColor { r: 255, g: 107, b: 94, a: 255 }
+}
+
+// The differences in red, green and blue, added up.
+pub fn total_difference(one: TestColor, other: TestColor) -> Int {
+  (one.r - other.r).abs() + (one.g - other.g).abs() + (one.b - other.b).abs()
+}
+
+// A grid of the stage's pixels, all the words and numbers that describe the bench, and the waist
+// chart's trail and dot.
+pub data Appearance { pixels: List<TestColor>, words: List<Text>, trail: Text?, dot_height: Text? }
+
+// This points at the film first, so that the words include a reading.
+pub fn measure_appearance(tab: BrowserTab) -> Appearance {
   point_at(tab, 0.0, 5.0)
   wait(100ms)
   expect tab.has_text(css(".reading"), " nm thick")
   box = tab.bounding_box(stage)
-  colors = List.filled_by(
-    64,
-    i => tab.color_at(
-      stage,
-      box.width / 2.0 + 20.0 * F64(i % 8 - 4),
-      box.height / 2.0 + 20.0 * F64(i / 8 - 5),
+  (x, y) = (box.width / 2.0, box.height / 2.0)
+  Appearance {
+    pixels: List.filled_by(
+      64,
+      i => tab.color_at(stage, x + 20.0 * F64(i % 8 - 4), y + 20.0 * F64(i / 8 - 5)),
     ),
-  )
-  chart = [tab.attribute(css(".trail"), "d"), tab.attribute(css(".waist-chart circle"), "cy")]
-  (colors, tab.texts(css(".figures dd, .reading, .caption, .amount")) + chart.filter_map(it => it))
+    words: tab.texts(css(".figures dd, .reading, .caption, .amount")),
+    trail: tab.attribute(css(".trail"), "d"),
+    dot_height: tab.attribute(css(".waist-chart circle"), "cy"),
+  }
 }
