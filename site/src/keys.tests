@@ -1,7 +1,5 @@
 import test_tabs { BrowserTab, TestColor, css, wait }
-import ./visit {
-  color_of, drag, headline, is_paused, is_pressed, open_bench, stage, states, total_difference,
-}
+import ./visit { color_of, drag, headline, is_paused, is_pressed, open_bench, stage, states, total_difference }
 
 with test_tabs
 

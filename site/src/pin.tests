@@ -1,8 +1,5 @@
 import test_tabs { BrowserTab, css, wait }
-import ./visit {
-  breaks, caption, is_paused, mark, marks, measure_appearance, open_bench, past, phone, states,
-  step_back, stir_sleeve,
-}
+import ./visit { breaks, caption, is_paused, mark, marks, measure_appearance, open_bench, past, phone, states, step_back, stir_sleeve }
 
 with test_tabs
 
