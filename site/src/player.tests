@@ -1,13 +1,11 @@
-import ./bench { Bench }
 import ./grid { Place }
 import ./hoops { Hoops }
+import ./timeline { cursor_at, first_frame, small }
 
-// Hoops of 40 mm, which snap soon after they're pulled.
-const small = Hoops { left: 20.0, right: 20.0 }
 const pull = Action.aim(Hoops { ..small, gap: 60.0 })
 const pop = Action.pop(:sleeve, Place {})
 
-fn fresh() -> Player { Player(Frame { bench: Bench.dipped(small) }) }
+fn fresh() -> Player { Player(first_frame()) }
 
 fn Player.watch(
   edit self,
@@ -169,12 +167,6 @@ fn Model.watch(edit self, action: Action?) -> List<Event> {
   if is_moving { @story[@at].1 } else { [] }
 }
 
-fn Player.frame_at(self, index: Int) -> Frame {
-  var cursor = @timeline.at_present()
-  @timeline.seek(edit cursor, index)
-  cursor.frame
-}
-
 test "whatever is done, the player shows, marks and sounds what a list of every frame would" (
   moves: Moves,
 ) {
@@ -225,11 +217,11 @@ test "whatever is done, the player shows, marks and sounds what a list of every 
 
     expect player.shown() == model.story[model.at].0 and player.is_paused == model.is_paused
     expect player.timeline.present == model.story[model.story.size - 1].0
-    pinned = player.timeline.pin_index().map(index => player.frame_at(index))
+    pinned = player.timeline.pin_index().map(index => cursor_at(player.timeline, index).frame)
     expect pinned == model.pin.map(at => model.story[at].0)
     expect player.is_at_pin() == (model.pin == model.at)
     for mark in player.timeline.marks() {
-      at = player.frame_at(mark.index).time / 1s
+      at = cursor_at(player.timeline, mark.index).frame.time / 1s
       match mark.subject {
         :event(event) => expect model.story[at + 1].1.has(event)
         :pin => expect model.pin == at

@@ -4,9 +4,11 @@ import ./grid { Place }
 import ./hoops { Hoops }
 
 // Hoops of 40 mm, which snap soon after they're pulled.
-const small = Hoops { left: 20.0, right: 20.0 }
+pub const small = Hoops { left: 20.0, right: 20.0 }
 
-fn fresh() -> Timeline { Timeline(Frame { bench: Bench.dipped(small) }) }
+pub fn first_frame() -> Frame { Frame { bench: Bench.dipped(small) } }
+
+fn fresh() -> Timeline { Timeline(first_frame()) }
 
 fn Timeline.act(edit self, action: Action) { @record(:act(action), true) }
 
@@ -31,9 +33,9 @@ fn Timeline.clear(edit self) {
   @act(:pop(:right_skin, Place {}))
 }
 
-fn Timeline.cursor_at(self, index: Int) -> Cursor {
-  var cursor = @at_present()
-  @seek(edit cursor, index)
+pub fn cursor_at(timeline: Timeline, index: Int) -> Cursor {
+  var cursor = timeline.at_present()
+  timeline.seek(edit cursor, index)
   cursor
 }
 
@@ -90,8 +92,8 @@ test "an old snap stays beyond a break, until there's a later one" {
   expect first <= 1 and timeline.breaks() == [last + 1] and timeline.events() == [:snapped]
 
   before = timeline.marks()[0].index
-  expect timeline.cursor_at(before).frame.bench.film.has(:sleeve)
-  expect timeline.cursor_at(before + 1).frame.bench.latest == :snapped
+  expect cursor_at(timeline, before).frame.bench.film.has(:sleeve)
+  expect cursor_at(timeline, before + 1).frame.bench.latest == :snapped
 
   timeline.act(:dip)
   _ = timeline.snap()
@@ -104,7 +106,7 @@ test "cutting off a snap makes the one before it the latest" {
   timeline.watch(1s)
   timeline.act(:dip)
   _ = timeline.snap()
-  timeline.cut_to(timeline.cursor_at(timeline.marks()[2].index))
+  timeline.cut_to(cursor_at(timeline, timeline.marks()[2].index))
   expect timeline.events() == [:snapped, :dipped] and timeline.present.bench.film.has(:sleeve)
 
   timeline.clear()
@@ -121,12 +123,15 @@ test "events that share a frame each have a mark" {
 }
 
 fn Timeline.pin_frame(edit self, index: Int) -> Frame {
-  cursor = @cursor_at(index)
+  cursor = cursor_at(self, index)
   @pin_at(cursor)
   cursor.frame
 }
 
-fn Timeline.at_pin(self) -> Frame { @cursor_at(@pin_index() else panic("there's no pin")).frame }
+fn Timeline.at_pin(self) -> Frame {
+  cursor_at(self, @pin_index() else panic("there's no pin")).frame
+}
+
 fn Timeline.whole_count(self) -> Int { @entries.count(entry => entry.whole is not none) }
 
 test "a pinned frame stays by itself however old it gets, and goes once it has lost its pin" {
@@ -143,7 +148,7 @@ test "a pinned frame stays by itself however old it gets, and goes once it has l
 
   expect timeline.pin_index() == 0 and timeline.breaks() == [1]
   timeline.unpin()
-  expect timeline.cursor_at(0).frame == pinned
+  expect cursor_at(timeline, 0).frame == pinned
   timeline.watch(100ms)
   expect timeline.breaks().is_empty() and timeline.time_at(0) > 5s
 }
@@ -182,7 +187,7 @@ test "a cut keeps the pin unless it forgets the pinned frame" {
   var timeline = fresh()
   timeline.watch(500ms)
   _ = timeline.pin_frame(3)
-  timeline.cut_to(timeline.cursor_at(index))
+  timeline.cut_to(cursor_at(timeline, index))
   timeline.watch(500ms)
   expect timeline.pin_index() == expected
 }
