@@ -7,12 +7,13 @@ import ./timeline { Cursor, Timeline }
 // `stop`.
 data Visit { cursor: Cursor, was_paused: Bool, spare: Duration = 0s, stop: Int? = none }
 
-// `is_seen` is false from when something's done to the bench until the screen's next frame.
+// `is_present_drawn` is false from when something's done to the bench until the screen's next
+// frame.
 pub type Player {
   pub readonly timeline: Timeline,
   pub readonly is_paused: Bool,
   visit: Visit? = none,
-  is_seen: Bool = true,
+  is_present_drawn: Bool = true,
 }
   // A frame that's seen again is exactly as it was.
   claim if @visit is some(visit) { @timeline.holds(visit.cursor) }
@@ -119,7 +120,7 @@ pub fn Player.go_on(edit self) {
 
   if @visit.take() is some(visit) {
     @timeline.cut_to(visit.cursor)
-    @is_seen = true
+    @is_present_drawn = true
   }
 
   @is_paused = false
@@ -135,8 +136,8 @@ pub fn Player.act(edit self, action: Action) -> List<Event> {
   claim result == @timeline.present.news and @keeps_pin_unless_later(old self)
 
   @go_on()
-  @timeline.record(:act(action), @is_seen)
-  @is_seen = false
+  @timeline.record(:act(action), @is_present_drawn)
+  @is_present_drawn = false
   @timeline.present.news
 }
 
@@ -150,7 +151,7 @@ pub fn Player.advance(edit self, wait: Wait, is_slow: Bool) -> List<Event> {
 
   claim before Timeline.record(_, step, _) { step is :wait(_) }
 
-  is_new_frame = replace(edit @is_seen, true)
+  is_present_drawn = replace(edit @is_present_drawn, true)
 
   // A browser with a coarse clock can give two frames the same time.
   if @is_paused or wait.watched <= 0s { return [] }
@@ -158,7 +159,7 @@ pub fn Player.advance(edit self, wait: Wait, is_slow: Bool) -> List<Event> {
     return @play(if is_slow { wait.watched / 4 } else { wait.watched })
   }
 
-  @timeline.record(:wait(wait), is_new_frame)
+  @timeline.record(:wait(wait), is_present_drawn)
   @timeline.drop_old()
   @timeline.present.news
 }

@@ -10,7 +10,7 @@ part timeline/keeping, timeline/marks, timeline/pin, timeline/specs
 const whole_every = 150ms
 
 // A frame's `number` stays the same as older ones go, unlike its index. `steps` lead to it from the
-// frame before, take `lasted` to watch, and bring about `events`. `seen` is the frame as it was
+// frame before, take `lasted` to watch, and bring about `events`. `original` is the frame as it was
 // in the present, which only the claims keep.
 data Entry {
   number: Int,
@@ -19,20 +19,20 @@ data Entry {
   steps: List<Step> = [],
   events: List<Event> = [],
   whole: Frozen<Frame>? = none,
-  seen: ProofOnly<Frame>,
+  original: ProofOnly<Frame>,
 }
 
 pub type Timeline { entries: List<Entry>, pub readonly present: Frame, pin: Pin? = none }
-  claim @entries.size > 0 and identical(@entries[@entries.size - 1].seen, @present)
+  claim @entries.size > 0 and identical(@entries[@entries.size - 1].original, @present)
   // It's one story: each frame is kept whole, or is what its steps made of the one before it.
   claim every index in 0..@entries.size { is_recoverable(@entries, index) }
-  claim every entry in @entries { entry.time == entry.seen.time }
+  claim every entry in @entries { entry.time == entry.original.time }
   claim every later in 0..@entries.size {
     every earlier in 0..later { @entries[earlier].time <= @entries[later].time }
   }
   // The pin is on the very frame that was pinned.
   claim if @pin is some(pin) {
-    0 <= pin.index < @entries.size and identical(pin.frame.value, @entries[pin.index].seen)
+    0 <= pin.index < @entries.size and identical(pin.frame.value, @entries[pin.index].original)
   }
 
 // A frame that has been worked out, and where it is on the timeline.
@@ -41,7 +41,7 @@ pub data Cursor { index: Int, frame: Frame }
 pub fn Timeline.new(first: Frame) -> Timeline {
   Timeline {
     entries: [
-      Entry { number: 0, time: first.time, whole: Frozen.of(first), seen: proof_only(first) },
+      Entry { number: 0, time: first.time, whole: Frozen.of(first), original: proof_only(first) },
     ],
     present: first,
   }
@@ -50,19 +50,19 @@ pub fn Timeline.new(first: Frame) -> Timeline {
 pub fn Timeline.last(self) -> Int { @entries.size - 1 }
 pub fn Timeline.lasted(self, index: Int) -> Duration { @entries[index].lasted }
 
-// Takes a step in the present. If nobody has seen or pinned the last frame yet, the step is part of
-// that one.
-pub fn Timeline.record(edit self, step: Step, is_new_frame: Bool) {
+// Takes a step in the present. The steps between two of the screen's frames make one frame here.
+pub fn Timeline.record(edit self, step: Step, is_present_drawn: Bool) {
   claim identical(@present, (old @present).after(step))
   claim old @last() <= @last() <= old @last() + 1 and @agrees_with(old self, @last())
   claim identical(@pin, old @pin)
-  claim if is_new_frame {
+  claim if is_present_drawn {
     @last() == old @last() + 1 and @events_at(@last()) == @present.news
   }
 
-  (before, number) = (@present.time, @entries[@last()].number + 1)
-  if is_new_frame or @entries[@last()].whole is not none or @pin_index() == @last() {
-    @entries.push(Entry { number, time: before, seen: proof_only(@present) })
+  before = @present.time
+  if is_present_drawn or @has_copy_of_present() {
+    number = @entries[@last()].number + 1
+    @entries.push(Entry { number, time: before, original: proof_only(@present) })
   }
 
   @present = @present.after(step)
@@ -71,8 +71,13 @@ pub fn Timeline.record(edit self, step: Step, is_new_frame: Bool) {
   entry.events += @present.news
   entry.lasted += @present.time - before
   entry.time = @present.time
-  entry.seen = proof_only(@present)
+  entry.original = proof_only(@present)
   if entry.time / whole_every != before / whole_every { entry.whole = Frozen.of(@present) }
+}
+
+// A frame that's kept whole or pinned can take no more steps, or its copy would be out of date.
+fn Timeline.has_copy_of_present(self) -> Bool {
+  @entries[@last()].whole is not none or @pin_index() == @last()
 }
 
 // Makes the cursor's frame the present, and forgets all that came after it. That goes for a pinned

@@ -4,9 +4,9 @@ part of timeline
 spec fn is_recoverable(entries: [Entry], index: Int) -> Bool {
   entry = entries[index]
   if entry.whole is some(whole) {
-    identical(whole.value, entry.seen)
+    identical(whole.value, entry.original)
   } else {
-    index > 0 and leads_to(entries[index - 1].seen, entry.steps, entry.seen)
+    index > 0 and leads_to(entries[index - 1].original, entry.steps, entry.original)
   }
 }
 
@@ -16,14 +16,12 @@ spec fn leads_to(from: Frame, steps: [Step], to: Frame) -> Bool {
 
 spec fn replayed(from: Frame, steps: [Step]) -> Frame? {
   last = steps.last() else return from
-  stepped(try replayed(from, steps[..steps.size - 1]), last)
+  (try replayed(from, steps[..steps.size - 1])).after(last)
 }
-
-fn stepped(frame: Frame, step: Step) -> Frame? { frame.after(step) }
 
 // The cursor has exactly the frame that was watched there.
 pub spec fn Timeline.holds(self, cursor: Cursor) -> Bool {
-  0 <= cursor.index < @entries.size and identical(cursor.frame, @entries[cursor.index].seen)
+  0 <= cursor.index < @entries.size and identical(cursor.frame, @entries[cursor.index].original)
 }
 
 // It has the frames that `other` has before `end`, just as they are there, with their events.
