@@ -30,9 +30,14 @@ pub type Timeline { entries: List<Entry>, pub readonly present: Frame, pin: Pin?
   claim every later in 0..@entries.size {
     every earlier in 0..later { @entries[earlier].time <= @entries[later].time }
   }
+  claim every later in 0..@entries.size {
+    every earlier in 0..later { @entries[earlier].number < @entries[later].number }
+  }
   // The pin is on the very frame that was pinned.
   claim if @pin is some(pin) {
-    0 <= pin.index < @entries.size and identical(pin.frame.value, @entries[pin.index].original)
+    any entry in @entries {
+      entry.number == pin.number and identical(pin.frame.value, entry.original)
+    }
   }
 
 // A frame that has been worked out, and where it is on the timeline.
@@ -54,7 +59,7 @@ pub fn Timeline.lasted(self, index: Int) -> Duration { @entries[index].lasted }
 pub fn Timeline.record(edit self, step: Step, is_present_drawn: Bool) {
   claim identical(@present, (old @present).after(step))
   claim old @last() <= @last() <= old @last() + 1 and @agrees_with(old self, @last())
-  claim identical(@pin, old @pin)
+  claim identical(@pin, old @pin) and @pin_index() == old @pin_index()
   claim if is_present_drawn {
     @last() == old @last() + 1 and @events_at(@last()) == @present.news
   }
@@ -87,6 +92,7 @@ pub fn Timeline.cut_to(edit self, take cursor: Cursor) {
   claim identical(@present, cursor.frame)
   claim @last() == cursor.index and @agrees_with(old self, cursor.index + 1)
   claim identical(@pin, if old @is_pin_after(cursor.index) { none } else { old @pin })
+  claim if @pin is not none { @pin_index() == old @pin_index() }
 
   if @is_pin_after(cursor.index) { @pin = none }
   @entries.truncate(cursor.index + 1)

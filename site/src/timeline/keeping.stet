@@ -46,14 +46,12 @@ pub fn Timeline.drop_old(edit self) {
 fn Timeline.drop_unpinned(edit self, from: Int, to: Int) {
   proved require 0 <= from <= to < @entries.size and @entries[to].whole is not none
 
-  if edit @pin is some(pin) and from <= pin.index < to {
-    @entries[pin.index].whole = pin.frame
-    @entries.remove_range(pin.index + 1, to)
-    @entries.remove_range(from, pin.index)
-    pin.index = from
+  if @pin is some(pin) and @pin_index() is some(pinned) and from <= pinned < to {
+    @entries[pinned].whole = pin.frame
+    @entries.remove_range(pinned + 1, to)
+    @entries.remove_range(from, pinned)
   } else {
     @entries.remove_range(from, to)
-    if edit @pin is some(pin) and pin.index >= to { pin.index -= to - from }
   }
 }
 

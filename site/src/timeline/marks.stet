@@ -3,9 +3,12 @@ part of timeline
 
 pub type Subject = event(Event) | pin
 
-// `id` stays the same as older frames go. `index` is that of the last frame before an event, or of
-// the pinned frame itself.
-pub data Mark { key id: (Int, Int), subject: Subject, index: Int }
+// An id goes by a frame's number, so it stays the same as older frames go. One frame can have
+// several events, and the pin too.
+type MarkId = event(frame_number: Int, order: Int) | pin(frame_number: Int)
+
+// `index` is that of the last frame before an event, or of the pinned frame itself.
+pub data Mark { key id: MarkId, subject: Subject, index: Int }
 
 pub fn Timeline.marks(self) -> List<Mark> {
   // Each mark leads to the pinned frame, or the last one before an event that's on the timeline.
@@ -21,6 +24,7 @@ pub fn Timeline.marks(self) -> List<Mark> {
   claim result.count(mark => mark.subject == :pin) == pins
   claim result.size == pins + @events_before(@entries.size)
 
+  pinned = @pin_index()
   var found = List<Mark>()
   for index, entry in @entries {
     invariant found.size == @pins_before(index) + @events_before(index)
@@ -29,11 +33,11 @@ pub fn Timeline.marks(self) -> List<Mark> {
       invariant found.count(mark => mark.subject == :pin) == @pins_before(index)
       invariant found.size == @pins_before(index) + @events_before(index) + order
 
-      found.push(Mark { id: (entry.number, order), subject: :event(event), index: index - 1 })
+      found.push(Mark { id: :event(entry.number, order), subject: :event(event), index: index - 1 })
     }
 
-    if @pin_index() == index {
-      found.push(Mark { id: (entry.number, -1), subject: :pin, index })
+    if pinned == index {
+      found.push(Mark { id: :pin(entry.number), subject: :pin, index })
     }
   }
 

@@ -43,7 +43,7 @@ pub spec fn Timeline.pinned_frame(self) -> Frame? {
 }
 
 spec fn Timeline.pins_before(self, end: Int) -> Int {
-  if @pin is some(pin) and pin.index < end { 1 } else { 0 }
+  if @pin_index() is some(pinned) and pinned < end { 1 } else { 0 }
 }
 
 spec fn Timeline.is_latest_snap(self, index: Int) -> Bool {
