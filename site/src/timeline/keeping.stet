@@ -24,21 +24,25 @@ pub fn Timeline.drop_old(edit self) {
     }
   }
 
-  kept = @whole_before(@shown_at(@present.time - recent))
-  (first, last) = @snap_stretch() else (kept, kept)
-  start = min(@whole_before(first), kept)
-  if last < kept { @drop_unpinned(last + 1, kept) }
-  @drop_unpinned(0, start)
+  recent_start = @whole_before(@shown_at(@present.time - recent))
+  if @snap_stretch() is some((first, last)) {
+    start = min(@whole_before(first), recent_start)
+    if last < recent_start { @drop_unpinned(last + 1, recent_start) }
+    @drop_unpinned(0, start)
 
-  // This is where the recent frames and the snap's are now.
-  prove every index, entry in old @entries {
-    if index >= kept { identical(@entries[index - (old @last() - @last())], entry) }
+    // This is where the snap's frames are now.
+    prove every index, entry in old @entries {
+      if start <= index <= last and index < recent_start {
+        identical(@entries[index - start + (old self).pins_before(start)], entry)
+      }
+    }
+  } else {
+    @drop_unpinned(0, recent_start)
   }
 
+  // This is where the recent frames are now.
   prove every index, entry in old @entries {
-    if start <= index <= last and index < kept {
-      identical(@entries[index - start + (old self).pins_before(start)], entry)
-    }
+    if index >= recent_start { identical(@entries[index - (old @last() - @last())], entry) }
   }
 }
 
