@@ -1,15 +1,13 @@
 // What each pointer on the stage is doing.
-import ./camera { Camera, Point }
+import ./camera { Point }
 import ./engine
 import ./film { Piece }
-import ./hoops { Side }
+import ./hoops { Side, within_rail }
 import ./lab
 import ./layout { Bearing }
 import ./mesh { Spot }
 import ./stand
-
-// Dragging the backdrop by one pixel turns the view by this many radians.
-const turn_rate = 0.004
+import ./viewpoint
 
 // A pointer can take hold of a hoop from this many pixels away.
 const easy_reach = 18.0
@@ -26,7 +24,6 @@ pub type Finger = wet | dry
 pub type Target = hoop(Side) | film(Spot) | backdrop
 data Grip { target: Target, point: Point }
 
-pub var camera = Camera { width: 1.0, height: 1.0 }
 pub var finger = Finger.wet
 var grips = Map<Int, Grip>()
 var pointer: Point? = none
@@ -45,20 +42,17 @@ pub live hoop: Side? = if @target is some(:hoop(side)) { side } else { none }
 pub live is_holding = not @grips.is_empty()
 
 // The bench moves under a pointer that's at rest, so this is called for every frame.
-pub fn survey(width: F64, height: F64) {
-  @camera = Camera { ..@camera, width, height }
-  @pointed_at = @pointer.map(point => target_at(point))
-}
+pub fn survey() { @pointed_at = @pointer.map(point => target_at(point)) }
 
 // Over the film, a pointer has to be right on a wire, or a small screen would leave none to touch.
 fn target_at(point: Point) -> Target {
-  (lens, under) = (@camera.lens(), spot_at(point))
+  (lens, under) = (viewpoint.camera.lens(), spot_at(point))
   reach = if under is none { easy_reach } else { stand.wire_width * lens.scale }
   if stand.hoop_at(lab.bench.hoops, lens, point, reach) is some(side) { return :hoop(side) }
   if under is some(spot) { :film(spot) } else { :backdrop }
 }
 
-fn spot_at(point: Point) -> Spot? { engine.nearest_spot(lab.bench.film, @camera, point) }
+fn spot_at(point: Point) -> Spot? { engine.nearest_spot(lab.bench.film, viewpoint.camera, point) }
 
 pub fn choose(chosen: Finger) { @finger = chosen }
 
@@ -77,7 +71,7 @@ pub fn leave(event: PointerEvent) {
 // The keyboard has a pointer too, so it can do all that a mouse can. The space bar is its button.
 pub fn press_key(event: KeyEvent) {
   if event.ctrl or event.alt or event.meta { return }
-  point = @grips.get(keyboard)?.point else @key_point else @camera.lens().center
+  point = @grips.get(keyboard)?.point else @key_point else viewpoint.camera.lens().center
   match event.key {
     "ArrowLeft" => nudge(point, Point { x: -1.0 })
     "ArrowRight" => nudge(point, Point { x: 1.0 })
@@ -101,8 +95,11 @@ pub fn lose_focus() {
 }
 
 fn nudge(from: Point, way: Point) {
-  to = from + way * (key_step * @camera.lens().scale)
-  slide(keyboard, Point { x: to.x.clamp(0.0, @camera.width), y: to.y.clamp(0.0, @camera.height) })
+  to = from + way * (key_step * viewpoint.camera.lens().scale)
+  slide(keyboard, Point {
+    x: to.x.clamp(0.0, viewpoint.camera.width),
+    y: to.y.clamp(0.0, viewpoint.camera.height),
+  })
 }
 
 fn point_with(id: Int, point: Point) {
@@ -125,24 +122,29 @@ fn take_hold(id: Int, point: Point) {
 fn slide(id: Int, point: Point) {
   point_with(id, point)
   grip = @grips.get(id) else return
-  motion = point - grip.point
   match grip.target {
-    :hoop(side) => pull(side, @camera.lens().x_under(point) - @camera.lens().x_under(grip.point))
+    :hoop(side) => pull(side, grip.point, point)
     :film(_) => if @finger == :wet { stir(grip.point, point) }
-    :backdrop => @camera.turn(-turn_rate * motion.x, turn_rate * motion.y)
+    :backdrop => viewpoint.turn(point - grip.point)
   }
 
   @grips[id] = Grip { ..grip, point }
 }
 
 // The other hoop mirrors the one that's pulled, unless a second hand is holding it.
-fn pull(side: Side, distance: F64) {
-  // A hoop can be held while the page goes to another frame, which has a gap of its own.
-  wanted = lab.bench.wanted
-  if wanted.with_gap(@pulled_gap.round()) != wanted { @pulled_gap = wanted.gap }
+fn pull(side: Side, from: Point, to: Point) {
+  if was_gap_set_elsewhere() { @pulled_gap = lab.bench.wanted.gap }
+  lens = viewpoint.camera.lens()
+  distance = lens.x_under(to) - lens.x_under(from)
   hands = @grips.count((_, grip) => grip.target is :hoop(_))
   @pulled_gap += 2.0 * side.sign * distance / F64(hands)
   lab.set_gap(@pulled_gap.round())
+}
+
+// A hoop can be held through a dip, or while the page goes to a frame that has a gap of its own.
+fn was_gap_set_elsewhere() -> Bool {
+  last_asked_for = within_rail(@pulled_gap.round())
+  lab.bench.wanted.gap != last_asked_for
 }
 
 fn stir(from: Point, to: Point) {

@@ -1,5 +1,9 @@
 import test_tabs { BrowserTab, css, wait }
-import ./visit { amounts, color_of, drag, grab, headline, is_drawn, is_paused, marks, on_stage, open_bench, open_phone, past, phone, point_at, poke, stage, states, step_back, stir_sleeve, total_difference, turn_view }
+import ./visit {
+  amounts, color_of, drag, grab, headline, is_drawn, is_paused, marks, on_stage, open_bench,
+  open_phone, past, phone, point_at, poke, stage, states, step_back, stir_sleeve, total_difference,
+  turn_view,
+}
 
 with test_tabs
 

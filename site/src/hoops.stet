@@ -38,9 +38,9 @@ pub fn Hoops.x(self, side: Side) -> F64 {
 pub fn Hoops.are_touching(self) -> Bool { @gap == least_gap }
 
 // A hand can pull past the end of the rail, and the hoops stop there.
-pub fn Hoops.with_gap(self, gap: F64) -> Hoops {
-  Hoops { ..self, gap: gap.clamp(least_gap, most_gap) }
-}
+pub fn within_rail(gap: F64) -> Gap { gap.clamp(least_gap, most_gap) }
+
+pub fn Hoops.with_gap(self, gap: F64) -> Hoops { Hoops { ..self, gap: within_rail(gap) } }
 
 pub fn Hoops.with_radius(self, side: Side, radius: F64) -> Hoops {
   allowed = radius.clamp(least_radius, most_radius)

@@ -5,6 +5,7 @@ import ./detail
 import ./hand
 import ./lab
 import ./scene { Shot }
+import ./viewpoint
 
 pub view Stage() {
   <canvas
@@ -37,12 +38,13 @@ fn animate(canvas: HTMLCanvasElement) {
     now = await Window.next_frame()
     lab.advance((now - last_frame) / 1000.0, live_density)
     last_frame = now
-    hand.survey(F64(canvas.client_width), F64(canvas.client_height))
-    fit(pen, hand.camera)
+    viewpoint.resize(F64(canvas.client_width), F64(canvas.client_height))
+    hand.survey()
+    fit(pen, viewpoint.camera)
 
     started = window.performance.now()
     film_density = lab.player.shown().density
-    shot = Shot { camera: hand.camera, lit: hand.hoop, fingertip: hand.key_point, film_density }
+    shot = Shot { camera: viewpoint.camera, lit: hand.hoop, fingertip: hand.key_point, film_density }
     scene.draw(pen, sheet, lab.bench, shot)
     if lab.player.is_live() {
       live_density = detail.next_density(live_density, window.performance.now() - started)
