@@ -34,7 +34,7 @@ claim never uses Speaker except [noises.play]
 claim never uses noises.follow_events except [lab.act, lab.advance]
 
 view Page() {
-  <main class="dark" on.keydown={keys.press(event)}>
+  <main class="dark" on.keydown={keys.press_shortcut(event)}>
     <section class="theater">
       <header>
         <h1>"Film Between Two Hoops"</h1>

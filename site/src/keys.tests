@@ -1,5 +1,8 @@
 import test_tabs { BrowserTab, TestColor, css, wait }
-import ./visit { color_of, drag, headline, is_paused, is_pressed, open_bench, stage, states, total_difference }
+import ./visit {
+  color_of, drag, headline, is_paused, is_pressed, open_bench, point_at, stage, states,
+  total_difference,
+}
 
 with test_tabs
 
@@ -57,6 +60,26 @@ test "the keys' pointer shows, stops at the stage's edge, and lets go when the f
   tab.focus("Gap")
   wait(100ms)
   expect tab.color_at(stage, box.width / 2.0, 7.5).r == 7 and tab.count(css(".holding")) == 0
+}
+
+test "the pointer that moved last goes on measuring when the other one leaves" {
+  set_time_limit(120s)
+  tab = open_bench()
+  point_at(tab, 0.0, 0.0)
+  tab.press_in(stage, "up")
+  tab.hover("Gap")
+  expect is_measuring(tab)
+
+  point_at(tab, 0.0, 0.0)
+  tab.focus("Gap")
+  expect is_measuring(tab)
+  tab.hover("Gap")
+  expect not is_measuring(tab)
+}
+
+fn is_measuring(tab: BrowserTab) -> Bool {
+  wait(100ms)
+  tab.count(css(".ring")) == 1
 }
 
 test "a nudge of the mouse doesn't make the keys jerk the hoop that they hold" {

@@ -3,7 +3,9 @@ import browser
 import ./camera { Camera }
 import ./detail
 import ./hand
+import ./keys
 import ./lab
+import ./mouse
 import ./scene { Shot }
 import ./viewpoint
 
@@ -17,14 +19,14 @@ pub view Stage() {
     class.on-hoop={hand.hoop is not none}
     class.on-film={hand.target is some(:film(_))}
     class.holding={hand.is_holding}
-    on.pointerdown={hand.press(event)}
-    on.pointermove={hand.move(event)}
-    on.pointerup={hand.release(event)}
-    on.pointercancel={hand.release(event)}
-    on.pointerleave={hand.leave(event)}
-    on.keydown={hand.press_key(event)}
-    on.keyup={hand.release_key(event)}
-    on.blur={hand.lose_focus()}
+    on.pointerdown={mouse.press(event)}
+    on.pointermove={mouse.move(event)}
+    on.pointerup={mouse.release(event)}
+    on.pointercancel={mouse.release(event)}
+    on.pointerleave={mouse.leave(event)}
+    on.keydown={keys.press_on_stage(event)}
+    on.keyup={keys.release_on_stage(event)}
+    on.blur={keys.leave_stage()}
     on.mount={await animate(element)}
   ></canvas>
 }
