@@ -1,7 +1,5 @@
 // The "Snaps past" figure is a promise to a gentle hand. These tests take it at its word.
 import ./bench { Bench }
-import ./catenoid
-import ./hoops { Hoops }
 import ./pace
 import ./words
 
@@ -11,10 +9,6 @@ fn hoops_across(left: Int, right: Int) -> Hoops {
   Hoops { left: F64(left) / 2.0, right: F64(right) / 2.0 }
 }
 
-fn snaps_past(bench: Bench) -> Int {
-  words.figures(bench)[2].value.strip_suffix(" mm")?.to_int() else panic("it isn't a whole number")
-}
-
 // The liquid is slow to work out, and has no effect on the shape, so it's left as it is.
 fn watch(edit bench: Bench, frames: Int) {
   for _ in 0..frames {
@@ -22,8 +16,8 @@ fn watch(edit bench: Bench, frames: Int) {
   }
 }
 
-fn ease_to(edit bench: Bench, gap: Int) {
-  while bench.wanted.gap < F64(gap) {
+fn ease_to(edit bench: Bench, gap: F64) {
+  while bench.wanted.gap < gap {
     bench.aim(bench.wanted.with_gap(bench.wanted.gap + 1.0))
     watch(edit bench, 60)
   }
@@ -32,12 +26,13 @@ fn ease_to(edit bench: Bench, gap: Int) {
 fn expect_promise_kept(sizes: Hoops, frames_after_dip: Int = 180) {
   var bench = Bench.dipped(sizes)
   watch(edit bench, frames_after_dip)
-  figure = snaps_past(bench)
+  figure = snaps_past(sizes)
+  expect words.figures(bench)[2].value == "{figure} mm"
   ease_to(edit bench, figure)
   watch(edit bench, 30 * 60)
-  expect bench.film.has(:sleeve) and bench.hoops.gap == F64(figure)
+  expect bench.film.has(:sleeve) and bench.hoops.gap == figure
 
-  ease_to(edit bench, figure + 2)
+  ease_to(edit bench, figure + 2.0)
   for _ in 0..10 {
     if bench.film.has(:sleeve) { watch(edit bench, 60) }
   }
@@ -61,9 +56,7 @@ test "the figure is kept for any sizes, whenever the easing starts" (
 }
 
 // Rounding leaves some figures nearer than others to the limit of a sleeve at rest.
-fn room_at_figure(sizes: Hoops) -> F64 {
-  catenoid.widest_gap(sizes) - F64(snaps_past(Bench.dipped(sizes)))
-}
+fn room_at_figure(sizes: Hoops) -> F64 { catenoid.widest_gap(sizes) - snaps_past(sizes) }
 
 test "the figure is kept for the sizes where it leaves the least room, and the most" {
   set_time_limit(120s)

@@ -15,6 +15,9 @@ const drained_thickness = 45.0
 const shortest_life = 3.0
 const fresh_thickness = 880.0
 
+// A film that's thinner than this on average is mostly silver and black.
+const silver_thickness = 150.0
+
 // Each second, this share of the liquid drips off the hoops.
 const drip_rate = 0.014
 
@@ -102,6 +105,8 @@ pub fn Liquid.average(self) -> F64 {
 
   total / F64(count)
 }
+
+pub fn Liquid.is_silver(self) -> Bool { @average() < silver_thickness }
 
 pub fn Liquid.has_drained(self) -> Bool {
   @age >= shortest_life and @average() <= drained_thickness

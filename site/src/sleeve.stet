@@ -1,4 +1,5 @@
 // The film that joins the hoops, with its ends open or with air trapped inside.
+import math { pi }
 import ./hoops { Hoops }
 import ./liquid { Liquid }
 import ./profile { Profile, rim, segments, share_at }
@@ -11,6 +12,11 @@ const closed_radius = 1.0
 // Trapped air bursts a sleeve that swells past this radius, or this far past a hoop's face.
 const bursting_radius = 80.0
 const bursting_overhang = 9.0
+
+// Trapped air makes a bulge if the radius passes the larger hoop's by this many millimeters, or the
+// sleeve holds over this many times the air of one with straight sides.
+const bulging_margin = 0.5
+const bulging_fullness = 1.05
 
 const drag = 2.6
 
@@ -56,6 +62,15 @@ pub fn Sleeve.air(self) -> F64 { @trapped else @air_inside() }
 // This counts the two ends, where a sleeve that bulges or flares is narrowest.
 pub fn Sleeve.narrowest_radius(self) -> F64 {
   min(@shape.waist().radius, min(@shape.first().radius, @shape.last().radius))
+}
+
+// Between unequal hoops, a sleeve can be a full dome and still no wider than the larger one.
+pub fn Sleeve.is_bulging(self, hoops: Hoops) -> Bool {
+  if @trapped is none { return false }
+  Hoops { gap, left, right } = hoops
+  straight_air = pi / 3.0 * gap * (left * left + left * right + right * right)
+  @shape.widest_radius() > max(left, right) + bulging_margin
+    or @air_inside() > bulging_fullness * straight_air
 }
 
 pub fn Sleeve.has_closed(self) -> Bool {

@@ -1,24 +1,10 @@
 // What the page says about the bench.
-import math { pi }
 import ./bench { Bench }
-import ./catenoid
+import ./brink
 import ./film { Film }
 import ./hoops { Hoops }
 import ./sleeve { Sleeve }
 import ./timeline { Subject }
-
-// An open sleeve is on the brink from this share of its widest gap.
-const brink = 0.94
-
-// Its own shiver can snap a sleeve up to 0.3 mm short of its widest gap, so the "Snaps past" figure
-// stops at least this many millimeters short.
-const room_to_shiver = 0.5
-
-// A sleeve bulges if it holds over this many times the air of one with straight sides.
-const bulging_fullness = 1.05
-
-// A film that's thinner than this on average is mostly silver and black.
-const silver_thickness = 150.0
 
 // What's happening, and what to try next.
 pub fn caption(bench: Bench) -> (Text, Text) {
@@ -42,14 +28,14 @@ pub fn caption(bench: Bench) -> (Text, Text) {
 }
 
 fn about_open(sleeve: Sleeve, bench: Bench) -> (Text, Text) {
-  stretch = bench.hoops.gap / catenoid.widest_gap(bench.hoops)
-  if stretch > 1.0 {
+  strain = brink.strain(bench.hoops)
+  if strain == :past_limit {
     ("Too far!", "No open sleeve can span this gap.")
-  } else if stretch > brink {
+  } else if strain == :near_limit {
     ("The waist is shivering.", "Past the red marks, it will close.")
   } else if bench.latest == :rejoined and bench.hoops.are_touching() {
     ("The skins have joined up.", "Draw the hoops apart again.")
-  } else if sleeve.liquid.average() < silver_thickness {
+  } else if sleeve.liquid.is_silver() {
     ("The color is draining away.", "Top it up with a wet finger, or dip again.")
   } else {
     (
@@ -60,7 +46,7 @@ fn about_open(sleeve: Sleeve, bench: Bench) -> (Text, Text) {
 }
 
 fn about_sealed(sleeve: Sleeve, hoops: Hoops) -> (Text, Text) {
-  if is_bulging(sleeve, hoops) {
+  if sleeve.is_bulging(hoops) {
     ("The trapped air makes it bulge.", "Pull to slim it. Squeeze or puff too much, and it bursts.")
   } else {
     ("Glass lids trap the air.", "Push the hoops together, or puff, to make it bulge.")
@@ -78,15 +64,6 @@ fn way_back(film: Film, hoops: Hoops) -> Text {
   }
 }
 
-// Between unequal hoops, a sleeve can be a full dome and still no wider than the larger one.
-fn is_bulging(sleeve: Sleeve, hoops: Hoops) -> Bool {
-  if sleeve.trapped is none { return false }
-  Hoops { gap, left, right } = hoops
-  straight_air = pi / 3.0 * gap * (left * left + left * right + right * right)
-  sleeve.shape.widest_radius() > max(left, right) + 0.5
-    or sleeve.air_inside() > bulging_fullness * straight_air
-}
-
 pub data Figure { label: Text, value: Text = "–" }
 
 // Widths are given as diameters, like the hoops' sizes.
@@ -100,7 +77,7 @@ pub fn figures(bench: Bench) -> List<Figure> {
   var air = Figure { label: "Air inside" }
   if bench.film is :joined(sleeve) {
     air.value = "{(sleeve.air_inside() / 1000.0).to_fixed(0)} mL"
-    if is_bulging(sleeve, bench.hoops) {
+    if sleeve.is_bulging(bench.hoops) {
       width = Figure { label: "Bulge", value: millimeters(2.0 * sleeve.shape.widest_radius()) }
     } else {
       width.value = millimeters(2.0 * sleeve.narrowest_radius())
@@ -109,9 +86,7 @@ pub fn figures(bench: Bench) -> List<Figure> {
 
   // The catenoid's limit doesn't apply to a sleeve with air trapped in it.
   var limit = Figure { label: "Snaps past" }
-  if not bench.is_sealed() {
-    limit.value = millimeters((catenoid.widest_gap(bench.wanted) - room_to_shiver).floor())
-  }
+  if not bench.is_sealed() { limit.value = millimeters(brink.snaps_past(bench.wanted)) }
 
   [width, air, limit]
 }
