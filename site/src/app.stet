@@ -94,5 +94,5 @@ view FingerChoice() {
 view Caption() {
   live caption = words.caption(lab.bench)
 
-  <p class="caption" role="status"><strong>{@caption.0}</strong>" "<span>{@caption.1}</span></p>
+  <p class="caption" role="status"><strong>{@caption.headline}</strong>" "<span>{@caption.hint}</span></p>
 }

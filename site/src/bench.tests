@@ -62,7 +62,7 @@ test "three sips on touching hoops take only their share of the air, and the sle
   bench.move(8.0)
 
   // It held just under π × 60² × 8 cubic millimeters, and each sip divides that by 1.2.
-  expect words.figures(bench)[1].value == "52 mL"
+  expect words.figures(bench).air.value == "52 mL"
 }
 
 // The air in a sealed sleeve, less the air that it's meant to hold once the pump has finished.
@@ -131,7 +131,7 @@ test "at any moment of a recoil, there's air in the sleeve, and lids that close 
     :joined(sleeve) = sealed.film else break
     expect sleeve.air() > 0.0
     sealed.move(0.001)
-    if sealed.is_sealed() { expect words.figures(sealed)[1] == words.figures(bench)[1] }
+    if sealed.is_sealed() { expect words.figures(sealed).air == words.figures(bench).air }
   }
 }
 
@@ -262,7 +262,7 @@ test "as time passes, every kind of piece drains and pops, and the others stay" 
   for _ in 0..45 { bench.advance(0.05) }
   expect bench.latest == :drained(piece)
     and Piece.all.filter(other => bench.film.has(other)) == others
-  expect words.caption(bench).0 == "The {piece.label} drained away."
+  expect words.caption(bench).headline == "The {piece.label} drained away."
 }
 
 // A skin's disc reaches 70 cells from the middle of its square grid.
@@ -309,7 +309,7 @@ test "a sleeve that has drained to silver still snaps into two skins and a bubbl
   bench.thin(:sleeve, 80.0)
   bench.aim(bench.wanted.with_gap(100.0))
   while bench.film.has(:sleeve) { bench.advance(0.05) }
-  expect words.caption(bench).0 == "Snap! Two flat skins and a tiny bubble."
+  expect words.caption(bench).headline == "Snap! Two flat skins and a tiny bubble."
 }
 
 test "however thin a sleeve is when it snaps, its three pieces last until they've settled" {

@@ -27,7 +27,7 @@ fn expect_promise_kept(sizes: Hoops, frames_after_dip: Int = 180) {
   var bench = Bench.dipped(sizes)
   watch(edit bench, frames_after_dip)
   figure = snaps_past(sizes)
-  expect words.figures(bench)[2].value == "{figure} mm"
+  expect words.figures(bench).limit.value == "{figure} mm"
   ease_to(edit bench, figure)
   watch(edit bench, 30 * 60)
   expect bench.film.has(:sleeve) and bench.hoops.gap == figure

@@ -6,7 +6,7 @@ import ./keys { Help }
 import ./lab
 import ./slider { Slider }
 import ./waist_chart { WaistChart }
-import ./words { millimeters }
+import ./words { Figure, millimeters }
 
 pub view Panel() {
   <aside aria-label="Controls">
@@ -24,9 +24,9 @@ view HoopControls() {
 
   <section>
     <dl class="figures">
-      for i, figure in @figures key i {
-        <div><dt>{figure.label}</dt><dd>{figure.value}</dd></div>
-      }
+      <Readout figure={@figures.width}/>
+      <Readout figure={@figures.air}/>
+      <Readout figure={@figures.limit}/>
     </dl>
     <div class="slider">
       <label for="gap">"Gap"</label>
@@ -41,6 +41,10 @@ view HoopControls() {
     </div>
     for side in Side.all { <SizeSlider side={side}/> }
   </section>
+}
+
+view Readout(figure: Figure) {
+  <div><dt>{figure.label}</dt><dd>{figure.value}</dd></div>
 }
 
 view SizeSlider(side: Side) {

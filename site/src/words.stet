@@ -7,7 +7,9 @@ import ./sleeve { Sleeve }
 import ./timeline { Subject }
 
 // What's happening, and what to try next.
-pub fn caption(bench: Bench) -> (Text, Text) {
+pub data Caption { headline: Text, hint: Text }
+
+pub fn caption(bench: Bench) -> Caption {
   if bench.film is :joined(sleeve) {
     return if bench.is_sealed() {
       about_sealed(sleeve, bench.hoops)
@@ -24,32 +26,41 @@ pub fn caption(bench: Bench) -> (Text, Text) {
     :dipped | :rejoined => panic("the sleeve went for no reason")
   }
 
-  (headline, way_back(bench.film, bench.hoops))
+  Caption { headline, hint: way_back(bench.film, bench.hoops) }
 }
 
-fn about_open(sleeve: Sleeve, bench: Bench) -> (Text, Text) {
+fn about_open(sleeve: Sleeve, bench: Bench) -> Caption {
   strain = brink.strain(bench.hoops)
   if strain == :past_limit {
-    ("Too far!", "No open sleeve can span this gap.")
+    Caption { headline: "Too far!", hint: "No open sleeve can span this gap." }
   } else if strain == :near_limit {
-    ("The waist is shivering.", "Past the red marks, it will close.")
+    Caption { headline: "The waist is shivering.", hint: "Past the red marks, it will close." }
   } else if bench.latest == :rejoined and bench.hoops.are_touching() {
-    ("The skins have joined up.", "Draw the hoops apart again.")
+    Caption { headline: "The skins have joined up.", hint: "Draw the hoops apart again." }
   } else if sleeve.liquid.is_silver() {
-    ("The color is draining away.", "Top it up with a wet finger, or dip again.")
+    Caption {
+      headline: "The color is draining away.",
+      hint: "Top it up with a wet finger, or dip again.",
+    }
   } else {
-    (
-      "Draw the hoops apart.",
-      "Drag a knob or a wire. A wet finger stirs the film, and a dry one pops it.",
-    )
+    Caption {
+      headline: "Draw the hoops apart.",
+      hint: "Drag a knob or a wire. A wet finger stirs the film, and a dry one pops it.",
+    }
   }
 }
 
-fn about_sealed(sleeve: Sleeve, hoops: Hoops) -> (Text, Text) {
+fn about_sealed(sleeve: Sleeve, hoops: Hoops) -> Caption {
   if sleeve.is_bulging(hoops) {
-    ("The trapped air makes it bulge.", "Pull to slim it. Squeeze or puff too much, and it bursts.")
+    Caption {
+      headline: "The trapped air makes it bulge.",
+      hint: "Pull to slim it. Squeeze or puff too much, and it bursts.",
+    }
   } else {
-    ("Glass lids trap the air.", "Push the hoops together, or puff, to make it bulge.")
+    Caption {
+      headline: "Glass lids trap the air.",
+      hint: "Push the hoops together, or puff, to make it bulge.",
+    }
   }
 }
 
@@ -65,12 +76,13 @@ fn way_back(film: Film, hoops: Hoops) -> Text {
 }
 
 pub data Figure { label: Text, value: Text = "–" }
+pub data Figures { width: Figure, air: Figure, limit: Figure }
 
 // Widths are given as diameters, like the hoops' sizes.
-pub fn figures(bench: Bench) -> List<Figure> {
-  // The first figure and the caption always agree on whether the sleeve bulges.
+pub fn figures(bench: Bench) -> Figures {
+  // The width's label and the caption always agree on whether the sleeve bulges.
   claim if caption(bench) returns said {
-    (result[0].label == "Bulge") == (said.0 == "The trapped air makes it bulge.")
+    (result.width.label == "Bulge") == (said.headline == "The trapped air makes it bulge.")
   }
 
   var width = Figure { label: "Waist" }
@@ -88,7 +100,7 @@ pub fn figures(bench: Bench) -> List<Figure> {
   var limit = Figure { label: "Snaps past" }
   if not bench.is_sealed() { limit.value = millimeters(brink.snaps_past(bench.wanted)) }
 
-  [width, air, limit]
+  Figures { width, air, limit }
 }
 
 pub fn millimeters(length: F64) -> Text { "{length.to_fixed(0)} mm" }

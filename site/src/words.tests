@@ -3,15 +3,15 @@ type WholeRadius = Int where 20 <= it <= 60
 test "the caption warns of a sleeve that has drained to silver" {
   bench = Bench.dipped(Hoops {})
   var sleeve = Sleeve(bench.hoops)
-  expect about_open(sleeve, bench).0 == "Draw the hoops apart."
+  expect about_open(sleeve, bench).headline == "Draw the hoops apart."
   sleeve.liquid.thickness.cells.fill(100.0)
-  expect about_open(sleeve, bench).0 == "The color is draining away."
+  expect about_open(sleeve, bench).headline == "The color is draining away."
 }
 
 test "a sleeve that only flares is narrowest at its smaller hoop" {
   // It starts as a cone, which holds π / 3 × 8 × (60² + 60 × 20 + 20²) cubic millimeters.
   shown = figures(Bench.dipped(Hoops { left: 60.0, right: 20.0 }))
-  expect shown[0] == Figure { label: "Waist", value: "40 mm" } and shown[1].value == "44 mL"
+  expect shown.width == Figure { label: "Waist", value: "40 mm" } and shown.air.value == "44 mL"
 }
 
 test "a sleeve that recoils when its lids come off never holds less than no air" {
@@ -23,7 +23,7 @@ test "a sleeve that recoils when its lids come off never holds less than no air"
   bench.set_lids(false)
   for _ in 0..40 {
     bench.move(0.01)
-    expect bench.film.has(:sleeve) and not figures(bench)[1].value.starts_with("-")
+    expect bench.film.has(:sleeve) and not figures(bench).air.value.starts_with("-")
   }
 }
 
@@ -46,9 +46,9 @@ test "between any hoops, a puffed sleeve bulges just when it's wider than both, 
     is_fuller = sleeve.air_inside() > 1.05 * Sleeve(bench.hoops).shape.volume()
     widest = sleeve.shape.nodes.map(node => 2.0 * node.radius).max() else panic("it has no nodes")
     if is_fuller or widest > F64(2 * max(left, right) + 1) {
-      expect figures(bench)[0] == Figure { label: "Bulge", value: "{widest.to_fixed(0)} mm" }
+      expect figures(bench).width == Figure { label: "Bulge", value: "{widest.to_fixed(0)} mm" }
     } else {
-      expect figures(bench)[0].label == "Waist"
+      expect figures(bench).width.label == "Waist"
     }
   }
 }
@@ -58,12 +58,12 @@ test "when the lids come off a bulge, the caption and the figure both stop calli
   bench.move(2.0)
   for _ in 0..3 { bench.pump(:puff) }
   bench.move(2.0)
-  expect caption(bench).0 == "The trapped air makes it bulge."
-    and figures(bench)[0].label == "Bulge"
+  expect caption(bench).headline == "The trapped air makes it bulge."
+    and figures(bench).width.label == "Bulge"
 
   bench.set_lids(false)
-  expect caption(bench).0 == "Draw the hoops apart."
-  expect figures(bench)[0] == Figure { label: "Waist", value: "100 mm" }
+  expect caption(bench).headline == "Draw the hoops apart."
+  expect figures(bench).width == Figure { label: "Waist", value: "100 mm" }
 }
 
 test "skins that were snapped apart on touching hoops join once those part and meet, as it says" {
@@ -72,15 +72,15 @@ test "skins that were snapped apart on touching hoops join once those part and m
   for _ in 0..60 { bench.pump(:sip) }
   bench.move(6.0)
   expect bench.latest == :snapped
-  expect caption(bench).1 == "Part the hoops, and touch them together again to join the skins."
+  expect caption(bench).hint == "Part the hoops, and touch them together again to join the skins."
 
   bench.aim(Hoops { gap: 9.0 })
   bench.move(0.5)
-  expect caption(bench).1 == "Touch the hoops together to join the skins, or dip again."
+  expect caption(bench).hint == "Touch the hoops together to join the skins, or dip again."
 
   bench.aim(Hoops { gap: 8.0 })
   bench.move(0.5)
-  expect caption(bench).0 == "The skins have joined up."
+  expect caption(bench).headline == "The skins have joined up."
 }
 
 test ago {
