@@ -79,7 +79,14 @@ pub fn Bench.dipped(sizes: Hoops) -> Bench {
 pub fn Bench.dip(edit self) {
   claim @film.has(:sleeve) and @latest == :dipped and @news == old @news + [:dipped]
 
-  self = Bench { ..Bench.dipped(@wanted), news: @news + [:dipped] }
+  self = Bench { ..Bench.dipped(@wanted), news: @news }
+  report(:dipped, edit @latest, edit @news)
+}
+
+// It takes two fields and not the bench, whose film and latest event don't fit until it's done.
+fn report(event: Event, edit latest: Event, edit news: List<Event>) {
+  latest = event
+  news.push(event)
 }
 
 pub fn Bench.take_news(edit self) -> List<Event> {
@@ -146,10 +153,9 @@ fn Bench.lose(edit self, piece: Piece, cause: Event, at: Place = Place {}) {
     or cause == :drained(piece)
     or (cause == :burst and piece == :sleeve)
 
-  @droplets += spray.burst(@film, piece, at)
+  @droplets += spray.mist_of(@film, piece, at)
   @film.remove(piece)
-  @latest = cause
-  @news.push(cause)
+  report(cause, edit @latest, edit @news)
 }
 
 pub fn Bench.advance(edit self, seconds: F64) {
@@ -268,16 +274,14 @@ fn Bench.tick(edit self, seconds: F64) {
   match @film {
     :joined(sleeve) if sleeve.has_closed() => {
       @film = Film.snapped(sleeve, @hoops)
-      @latest = :snapped
-      @news.push(:snapped)
+      report(:snapped, edit @latest, edit @news)
     }
     :joined(sleeve) if sleeve.is_overblown() => @lose(:sleeve, :burst)
     :apart(remains) if have_met and remains.left is not none and remains.right is not none => {
       // The bubble pops, if it's still there, but it's the joining that gets reported.
-      @droplets += spray.burst(@film, :bubble, Place {})
+      @droplets += spray.mist_of(@film, :bubble, Place {})
       @film = :joined(Sleeve(@hoops))
-      @latest = :rejoined
-      @news.push(:rejoined)
+      report(:rejoined, edit @latest, edit @news)
     }
     else => {}
   }

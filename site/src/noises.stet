@@ -4,6 +4,7 @@ import ./speaker { Speaker }
 
 pub var is_on = false
 
+// Turning the sound on makes a plip, to show that it works. It borrows the smallest one.
 pub fn toggle() {
   @is_on = not @is_on
   play(:popped(:bubble))

@@ -18,7 +18,7 @@ pub data Droplet { position: Vector, velocity: Vector, color: Color, radius: F64
 pub fn Droplet.opacity(self) -> F64 { min(1.0 - @age / lifetime, 1.0) }
 
 // The droplets of a piece that tears open from `origin`, which is on its liquid's grid.
-pub fn burst(film: Film, piece: Piece, origin: Place) -> List<Droplet> {
+pub fn mist_of(film: Film, piece: Piece, origin: Place) -> List<Droplet> {
   claim result.is_empty() == not film.has(piece)
 
   shape = film.shape_of(piece) else return []
