@@ -7,7 +7,9 @@ const longest_frame = 0.05
 // No screen is this slow, so nobody was watching a frame that took longer.
 const longest_watched = 0.3
 
-const slow_motion = 0.25
+// Slow motion takes this many times as long, in the past and the present alike.
+const slowdown = 4
+
 const lingering = 0.14
 
 // Time slows when the waist is losing more than this share of its width in a second.
@@ -19,9 +21,14 @@ pub fn watched(real_seconds: F64) -> Duration {
   Duration.from_float_seconds(seconds) else panic("the time isn't a number")
 }
 
+// How much of the past is played in a frame that's watched for `time`.
+pub fn played(time: Duration, is_slow: Bool) -> Duration {
+  if is_slow { time / slowdown } else { time }
+}
+
 // The seconds that pass on the bench in a frame that took `real_seconds`.
 pub fn bench_seconds(real_seconds: F64, film: Film, is_slow: Bool) -> F64 {
-  rate = if is_slow { min(suspense(film) / 2.0, slow_motion) } else { suspense(film) }
+  rate = if is_slow { min(suspense(film) / 2.0, 1.0 / F64(slowdown)) } else { suspense(film) }
   real_seconds.clamp(0.0, longest_frame) * rate
 }
 

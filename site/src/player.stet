@@ -1,6 +1,7 @@
 // Which frame of the timeline is shown, and whether it's running.
 import ./bench { Event }
 import ./frame { Action, Frame, Wait }
+import ./pace
 import ./timeline { Cursor, Timeline }
 
 // A look back. `spare` is time that has passed and hasn't been played, and a replay pauses at
@@ -69,6 +70,7 @@ pub fn Player.back_to_now(edit self) {
   if @visit.take() is some(visit) { @is_paused = visit.was_paused }
 }
 
+// Pausing a replay ends it, so going on plays through to the live film.
 pub fn Player.toggle_pause(edit self) {
   @is_paused = not @is_paused
   if edit @visit is some(visit) { visit.stop = none }
@@ -155,9 +157,7 @@ pub fn Player.advance(edit self, wait: Wait, is_slow: Bool) -> List<Event> {
 
   // A browser with a coarse clock can give two frames the same time.
   if @is_paused or wait.watched <= 0s { return [] }
-  if @visit is not none {
-    return @play(if is_slow { wait.watched / 4 } else { wait.watched })
-  }
+  if @visit is not none { return @play(pace.played(wait.watched, is_slow)) }
 
   @timeline.record(:wait(wait), is_present_drawn)
   @timeline.drop_old()
@@ -184,8 +184,15 @@ fn Player.play(edit self, time: Duration) -> List<Event> {
   }
 
   @timeline.seek(edit visit.cursor, index)
+
+  // Plain playing runs on into the live film, but a replay ends in a pause.
   if index == end {
-    if visit.stop is none { @visit = none } else { @toggle_pause() }
+    if visit.stop is none {
+      @visit = none
+    } else {
+      visit.stop = none
+      @is_paused = true
+    }
   }
 
   prove @index() == index and heard == (old @timeline).events_between(old @index(), index)
