@@ -94,5 +94,7 @@ view FingerChoice() {
 view Caption() {
   live caption = words.caption(lab.bench)
 
-  <p class="caption" role="status"><strong>{@caption.headline}</strong>" "<span>{@caption.hint}</span></p>
+  <p class="caption" role="status">
+    <strong>{@caption.headline}</strong>" "<span>{@caption.hint}</span>
+  </p>
 }

@@ -1,5 +1,8 @@
 import test_tabs { becomes_true, css, wait }
-import ./visit { amounts, caption, figure, has_red_mark, headline, is_drawn, is_paused, mark, open_bench, phone, stage, states }
+import ./visit {
+  amounts, caption, figure, has_red_mark, headline, is_drawn, is_paused, mark, open_bench, phone,
+  stage, states,
+}
 
 with test_tabs
 

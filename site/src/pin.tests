@@ -1,5 +1,8 @@
 import test_tabs { BrowserTab, css, wait }
-import ./visit { breaks, caption, is_paused, mark, marks, measure_appearance, open_bench, past, phone, states, step_back, stir_sleeve }
+import ./visit {
+  breaks, caption, is_paused, mark, marks, measure_appearance, open_bench, past, phone, states,
+  step_back, stir_sleeve,
+}
 
 with test_tabs
 

@@ -1,5 +1,9 @@
 import test_tabs { BrowserTab, TestColor, becomes_true, css, role, wait }
-import ./visit { amounts, breaks, caption, color_of, drag, grab, headline, is_drawn, is_paused, is_pressed, mark, marks, measure_appearance, on_stage, open_bench, past, point_at, poke, states, step_back, stir_sleeve, trail_lines, turn_view }
+import ./visit {
+  amounts, breaks, caption, color_of, drag, grab, headline, is_drawn, is_paused, is_pressed, mark,
+  marks, measure_appearance, on_stage, open_bench, past, point_at, poke, states, step_back,
+  stir_sleeve, trail_lines, turn_view,
+}
 
 with test_tabs
 

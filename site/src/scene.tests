@@ -1,5 +1,7 @@
 import test_tabs { BrowserTab, becomes_true, wait }
-import ./visit { color_of, has_red_mark, headline, is_drawn, on_stage, open_bench, point_at, poke, stage, states }
+import ./visit {
+  color_of, has_red_mark, headline, is_drawn, on_stage, open_bench, point_at, poke, stage, states,
+}
 
 with test_tabs
 

@@ -46,7 +46,13 @@ fn animate(canvas: HTMLCanvasElement) {
 
     started = window.performance.now()
     film_density = lab.player.shown().density
-    shot = Shot { camera: viewpoint.camera, lit: hand.hoop, fingertip: hand.key_point, film_density }
+    shot = Shot {
+      camera: viewpoint.camera,
+      lit: hand.hoop,
+      fingertip: hand.key_point,
+      film_density,
+    }
+
     scene.draw(pen, sheet, lab.bench, shot)
     if lab.player.is_live() {
       live_density = detail.next_density(live_density, window.performance.now() - started)

@@ -28,6 +28,7 @@ pub fn Timeline.drop_old(edit self) {
   if @snap_stretch() is some((first, last)) {
     start = min(@whole_before(first), recent_start)
     if last < recent_start { @drop_unpinned(last + 1, recent_start) }
+    prove @pins_before(start) == (old self).pins_before(start)
     @drop_unpinned(0, start)
 
     // This is where the snap's frames are now.
