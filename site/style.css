@@ -1,13 +1,22 @@
 @import "stet/look";
 
+/* This is --brass, which the build needs as a number. */
 @palette { color: #d9b060; gray: cool }
 
 :root {
-  --backdrop: #07080d;
-  --cream: #f3e6c8;
-  --quiet: #9aa3bd;
+  --backdrop: #07080d; /* scene.stet paints the stage in this too, and index.html has it. */
+  --panel: #0d0f18;
   --line: #20243a;
+  --axis: #414962;
+  --quiet: #9aa3bd;
+  --cream: #f3e6c8;
+  --brass: #d9b060;
+  --lit: #3a3020;
+  --on-lit: #ffd98a;
   --past: #8fc7ff;
+  --sleeve: #62dcc4;
+  --skin: #f59be4;
+  --beyond: #ff6b5e1c;
   --font-heading: "Iowan Old Style", "Palatino Linotype", Palatino, Georgia, serif;
 }
 
@@ -46,7 +55,7 @@ h1 {
 }
 
 .playback { display: flex; gap: 0.15rem }
-.playback [aria-pressed="true"] { background: #3a3020; color: #ffd98a }
+.playback [aria-pressed="true"] { background: var(--lit); color: var(--on-lit) }
 
 #stage {
   width: 100%;
@@ -143,7 +152,7 @@ h1 {
   text-align: center;
 }
 
-.mark .snap { background: #3a3020; color: #ffd98a }
+.mark .snap { background: var(--lit); color: var(--on-lit) }
 .mark .pin { border-radius: 0.75rem; background: var(--past); color: var(--backdrop); font-weight: 600 }
 .ticks { position: absolute; inset: auto 0.5rem 0; height: 1.75rem; pointer-events: none; contain: size layout }
 .ticks span { position: absolute; translate: -50% }
@@ -166,7 +175,7 @@ h1 {
 aside {
   overflow-y: auto;
   border-inline-start: 1px solid var(--line);
-  background: #0d0f18;
+  background: var(--panel);
 }
 
 aside section {
@@ -220,8 +229,8 @@ aside section + section { border-top: 1px solid var(--line) }
 }
 
 .state-bare { color: var(--quiet) }
-.state-capped { color: #f59be4 }
-.state-joined { color: #62dcc4 }
+.state-capped { color: var(--skin) }
+.state-joined { color: var(--sleeve) }
 
 .pair {
   display: grid;
@@ -244,10 +253,10 @@ aside h2 {
 .waist-chart { width: 100%; overflow: visible }
 .waist-chart text { fill: var(--quiet); font-size: 11px }
 .waist-chart circle { fill: white }
-.axes { fill: none; stroke: #414962 }
-.beyond { fill: #ff6b5e1c }
-.curve { fill: none; stroke: #d9b060; stroke-width: 2 }
-.trail { fill: none; stroke: #62dcc4; stroke-width: 1.5; stroke-linejoin: round }
+.axes { fill: none; stroke: var(--axis) }
+.beyond { fill: var(--beyond) }
+.curve { fill: none; stroke: var(--brass); stroke-width: 2 }
+.trail { fill: none; stroke: var(--sleeve); stroke-width: 1.5; stroke-linejoin: round }
 
 .color-chart {
   display: grid;
