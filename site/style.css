@@ -35,7 +35,7 @@ main {
 .theater {
   container-type: inline-size;
   display: grid;
-  grid-template: auto minmax(0, 1fr) auto auto auto / minmax(0, 1fr);
+  grid-template: auto var(--stage-height) auto auto auto / minmax(0, 1fr);
   background: var(--backdrop);
 }
 
@@ -71,9 +71,7 @@ h1 {
 #stage.on-hoop { cursor: grab }
 #stage.on-hoop.holding { cursor: grabbing }
 
-/* Its height is fixed, so that the stage doesn't change size when the words do. */
 .caption {
-  height: 3.5rem;
   padding: 0.2rem 1rem 0;
   color: var(--quiet);
   text-align: center;
@@ -85,11 +83,29 @@ h1 {
   font: italic 400 1.3rem/1.35 var(--font-heading);
 }
 
-/* The timeline */
+/* The heights of the stage, the notice and the caption. Under 60rem the panel is below them, and
+   under 30rem the window is a phone's. */
+
+.theater { --stage-height: minmax(0, 1fr) }
+@media (max-width: 60rem) { .theater { --stage-height: min(100vw, 70svh) } }
+
+/* A phone's stage is as low as it can be while its width still sets the film's size, plus 1.3rem
+   for the rail's label. app.stet sets --view-aspect from camera.stet. */
+@media (max-width: 30rem) { .theater { --stage-height: calc(100vw / var(--view-aspect) + 1.3rem) } }
 
 /* The film can reach the stage's edge, so the notice has a row of its own. That's there even when
-   it's empty, so that nothing moves. */
+   it's empty, so that nothing moves. Whether it needs two lines goes by its own width, since the
+   window's counts a scroll bar. */
 .notice-row { height: 1.4rem }
+@container (max-width: 38rem) { .notice-row { height: 2.1rem } .past p { width: 100% } }
+@media (max-width: 30rem) { .notice-row { height: 2rem } }
+
+/* The caption's is fixed, so that the stage doesn't change size when the words do. */
+.caption { height: 3.5rem }
+@media (max-width: 60rem) { .caption { height: 5.25rem } }
+@media (max-width: 30rem) { .caption { height: 3.75rem } }
+
+/* The timeline */
 
 .past {
   display: flex;
@@ -286,19 +302,19 @@ aside h2 {
 .reading { color: var(--quiet); font-size: 0.85rem; font-variant-numeric: tabular-nums }
 .reading strong { color: var(--cream) }
 
+/* Narrower windows */
+
 @media (max-width: 72rem) {
   h1 { font-size: 1.25rem }
   .theater > header { padding-inline: 1rem }
 }
 
+/* The panel goes under the stage, and the whole page scrolls. */
 @media (max-width: 60rem) {
   main {
     display: block;
     height: auto;
   }
-
-  .theater { grid-template-rows: auto min(100vw, 70svh) auto auto auto }
-  .caption { height: 5.25rem }
 
   aside {
     display: grid;
@@ -319,13 +335,7 @@ aside h2 {
   .playback { justify-content: end }
 }
 
-@container (max-width: 38rem) {
-  .notice-row { height: 2.1rem }
-  .past p { width: 100% }
-}
-
-/* On a phone, the stage stays put and the panel scrolls under it. The stage is as low as it can be
-   while its width still sets the film's size. */
+/* On a phone, the stage stays put and the panel scrolls under it. */
 @media (max-width: 30rem) {
   main {
     display: grid;
@@ -333,15 +343,13 @@ aside h2 {
     height: 100dvh;
   }
 
-  .theater { grid-template-rows: auto calc(80vw + 1.3rem) auto auto auto }
   .theater > header { row-gap: 0.15rem; padding-top: 0.15rem }
   .theater > header > button, .air button { height: 2.25rem; min-height: 0 }
   .segmented button { height: 1.875rem; min-height: 0 }
   .theater > header > button, .segmented button { padding-inline: 0.6rem }
   .theater > header button, .scrubber, .slider, .air * { font-size: 0.875rem }
-  .notice-row { height: 2rem }
   .past { font-size: min(0.8rem, 4.2cqi) }
-  .caption { height: 3.75rem; margin: 0; padding: 0.15rem 0.5rem 0; font-size: 0.8rem; line-height: 1.2 }
+  .caption { margin: 0; padding: 0.15rem 0.5rem 0; font-size: 0.8rem; line-height: 1.2 }
   .caption strong { font-size: 1.15rem }
   .rewind { padding: 0 0.5rem 0.35rem }
 

@@ -2,6 +2,7 @@ import icons { Icon }
 import site
 import widgets/tooltips
 import ./bench { Bench }
+import ./camera
 import ./frame
 import ./hand
 import ./keys
@@ -35,7 +36,7 @@ claim never uses noises.follow_events except [lab.act, lab.advance]
 
 view Page() {
   <main class="dark" on.keydown={keys.press_shortcut(event)}>
-    <section class="theater">
+    <section class="theater" style.--view-aspect={camera.view_aspect}>
       <header>
         <h1>"Film Between Two Hoops"</h1>
         <Playback/>

@@ -8,6 +8,9 @@ const view_width = 230.0
 const view_height = 184.0
 const aim = Vector { y: -9.0 }
 
+// style.css gives a phone's stage this shape.
+pub const view_aspect = view_width / view_height
+
 // These keep the two hoops apart on the screen, and the rail below them.
 const most_yaw = 0.85
 const least_pitch = 0.0
