@@ -175,6 +175,7 @@ fn Player.play(edit self, time: Duration) -> List<Event> {
 
   // Going to the nearest frame keeps a screen's jitter from skipping one and repeating the next.
   while index < end and visit.spare * 2 > @timeline.lasted(index + 1) {
+    // What's been heard is just the events in the frames that have been passed so far.
     invariant visit.cursor.index <= index <= @timeline.last()
     invariant heard == @timeline.events_between(visit.cursor.index, index)
 
